@@ -1,0 +1,70 @@
+// The branching canal, and the hunger signal that spreads along it. A canal is a list of chambers,
+// in which each comes after the one that it branches from.
+import ./body { Body, Hunger }
+
+// The signal loses this much in each chamber, so the nearer of two equal calls sounds stronger.
+const fade = 5
+
+// A chamber at the end of a branch has a `body`. `clenched_for` counts the beats until its muscle
+// relaxes.
+pub data Chamber {
+  parent: Size?,
+  body: Body? = none,
+  is_pinched: Bool = false,
+  clenched_for: Size = 0,
+  signal: Hunger = 0,
+}
+
+pub fn Chamber.is_shut(self) -> Bool { @is_pinched or @clenched_for > 0 }
+
+// A pinch muffles the signal and doesn't silence it, so food queues up behind the finger.
+fn Chamber.hear(edit self, next_door: Hunger) {
+  faded = max(next_door - fade, 0)
+  @signal = max(@signal, if @is_pinched { faded / 2 } else { faded })
+}
+
+pub fn are_neighbors(chambers: [Chamber], a: Size, b: Size) -> Bool {
+  require a < chambers.size and b < chambers.size
+
+  chambers[a].parent == b or chambers[b].parent == a
+}
+
+// Sets each chamber's signal to the strongest call that reaches it. Any path goes toward the first
+// chamber and then away from it, so one sweep in each direction is enough.
+pub fn spread_hunger(edit chambers: [Chamber]) {
+  for edit chamber in chambers { chamber.signal = chamber.body?.call() else 0 }
+
+  for at in reverse 0..chambers.size {
+    if chambers[at].parent is some(parent) { chambers[parent].hear(chambers[at].signal) }
+  }
+
+  for at in 0..chambers.size {
+    if chambers[at].parent is some(parent) { chambers[at].hear(chambers[parent].signal) }
+  }
+}
+
+// The neighbor with the strongest signal, if that's stronger than the chamber's own. The earlier
+// of two equal neighbors wins.
+pub fn hungrier_side(chambers: [Chamber], at: Size) -> Size? {
+  require at < chambers.size
+  claim if result is some(side) {
+    side < chambers.size
+      and are_neighbors(chambers, at, side)
+      and chambers[side].signal > chambers[at].signal
+  }
+
+  claim every other in 0..chambers.size {
+    if are_neighbors(chambers, at, other) {
+      chambers[other].signal <= chambers[result else at].signal
+    }
+  }
+
+  var best = at
+  for other in 0..chambers.size {
+    if are_neighbors(chambers, at, other) and chambers[other].signal > chambers[best].signal {
+      best = other
+    }
+  }
+
+  if best == at { none } else { best }
+}
