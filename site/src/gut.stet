@@ -1,0 +1,178 @@
+// The gut that the whole colony shares, and the morsels in it. Other modules can change a Gut only
+// through these methods, so its rules hold whatever they do.
+import ./body { Body, meal }
+import ./canal { Chamber, are_neighbors }
+
+// The most morsels that one chamber can hold.
+pub const capacity = 3
+
+pub type Flavor = copepod | krill | firefly
+
+// Morsels are numbered in the order that they were swallowed.
+pub data Morsel { id: Size, flavor: Flavor, chamber: Size }
+
+// `digested` has a count for each chamber, of the morsels that its body has digested.
+pub type Gut {
+  pub readonly chambers: List<Chamber> = [],
+  pub readonly morsels: List<Morsel> = [],
+  pub readonly digested: List<Size> = [],
+  pub readonly swallowed: Size = 0,
+}
+  claim @digested.size == @chambers.size
+  // Every morsel swallowed is in one chamber or has been digested by one body.
+  claim @swallowed == @morsels.size + @digested.sum()
+  claim every morsel in @morsels { morsel.chamber < @chambers.size and morsel.id < @swallowed }
+  claim every later in 0..@morsels.size {
+    every earlier in 0..later { @morsels[earlier].id < @morsels[later].id }
+  }
+  // A chamber never overfills.
+  claim every at in 0..@chambers.size { count_in(@morsels, at) <= capacity }
+
+fn count_in(morsels: [Morsel], at: Int) -> Int { morsels.count(morsel => morsel.chamber == at) }
+
+pub fn Gut.new() -> Gut { Gut {} }
+
+pub fn Gut.load(self, at: Size) -> Int { count_in(@morsels, at) }
+
+pub fn Gut.is_open(self, at: Size) -> Bool { not @chambers[at].is_shut() and @load(at) < capacity }
+
+// Adds an empty chamber, and returns its number. Only the first has no parent.
+pub fn Gut.sprout(edit self, parent: Size?, body: Body? = none) -> Size {
+  require if parent is some(at) { at < @chambers.size } else { @chambers.is_empty() }
+
+  @chambers.push(Chamber { parent, body })
+  @digested.push(0)
+  @chambers.size - 1
+}
+
+// Pinches these chambers shut, and lets go of all the others.
+pub fn Gut.pinch(edit self, held: [Size]) {
+  for at, edit chamber in @chambers { chamber.is_pinched = held.has(at) }
+}
+
+pub fn Gut.clench(edit self, at: Size, beats: Size) { @chambers[at].clenched_for = beats }
+
+// Lets one beat go by, in which muscles relax, and bodies get hungrier and call for food.
+pub fn Gut.pass_time(edit self) {
+  for edit chamber in @chambers {
+    chamber.clenched_for = max(chamber.clenched_for - 1, 0)
+    if edit chamber.body is some(body) { body.work() }
+  }
+
+  canal.spread_hunger(edit @chambers)
+}
+
+// Returns whether the morsel went down.
+pub fn Gut.swallow(edit self, at: Size, flavor: Flavor) -> Bool {
+  require at < @chambers.size
+  claim result == old (@chambers[at].body?.role == :mouth and @is_open(at))
+  claim if result {
+    @morsels == old @morsels + [Morsel { id: old @swallowed, flavor, chamber: at }]
+  } else {
+    identical(self, old self)
+  }
+
+  if @chambers[at].body?.role != :mouth or not @is_open(at) { return false }
+  @morsels.push(Morsel { id: @swallowed, flavor, chamber: at })
+  @swallowed += 1
+  true
+}
+
+// Where a chamber would squeeze to. If its hungrier side isn't open, it waits, and doesn't send
+// food the wrong way.
+pub fn Gut.aim(self, from: Size) -> Size? {
+  require from < @chambers.size
+  claim if result is some(to) {
+    to < @chambers.size
+      and are_neighbors(@chambers, from, to)
+      and not @chambers[to].is_pinched
+      and @chambers[to].clenched_for == 0
+      and @chambers[to].signal > @chambers[from].signal
+      and every other in 0..@chambers.size {
+        if are_neighbors(@chambers, from, other) { @chambers[other].signal <= @chambers[to].signal }
+      }
+  }
+
+  if @chambers[from].is_shut() { return none }
+  to = try canal.hungrier_side(@chambers, from)
+  if @is_open(to) { to } else { none }
+}
+
+// Pushes as many of a chamber's morsels as will fit to where it aims, the oldest first.
+pub fn Gut.squeeze(edit self, from: Size) {
+  require from < @chambers.size
+  claim identical(self, Gut { ..old self, morsels: @morsels })
+  claim @morsels.size == old @morsels.size
+  claim every index, before in old @morsels {
+    @morsels[index] == before
+      or (before.chamber == from
+        and old @aim(from) is some(to)
+        and @morsels[index] == Morsel { ..before, chamber: to })
+  }
+
+  claim if old @aim(from) is some(to) {
+    @load(to) == min(capacity, (old self).load(to) + old @load(from))
+  }
+
+  // Nothing slips into a pinch, or out of one.
+  claim every index, before in old @morsels {
+    if @chambers[before.chamber].is_pinched or @chambers[@morsels[index].chamber].is_pinched {
+      @morsels[index] == before
+    }
+  }
+
+  to = @aim(from) else return
+  shift(edit @morsels, from, to)
+}
+
+fn shift(edit morsels: List<Morsel>, from: Size, to: Size) {
+  proved require from != to and count_in(morsels, to) <= capacity
+
+  spec before = morsels
+  room = capacity - count_in(morsels, to)
+  var moved = 0
+  for index in 0..morsels.size {
+    invariant morsels.size == before.size
+    invariant moved == min(room, count_in(before[..index], from))
+    invariant every at: Int {
+      count_in(morsels, at) - count_in(before, at)
+        == (if at == to { moved } else if at == from { -moved } else { 0 })
+    }
+
+    invariant every k, morsel in before {
+      morsels[k] == morsel
+        or (k < index and morsel.chamber == from and morsels[k] == Morsel { ..morsel, chamber: to })
+    }
+
+    if moved < room and morsels[index].chamber == from {
+      morsels[index].chamber = to
+      moved += 1
+    }
+  }
+}
+
+// Has a hungry body digest the oldest morsel in its own chamber, and returns that morsel.
+pub fn Gut.digest(edit self, at: Size) -> Morsel? {
+  require at < @chambers.size
+  spec hunger = old @chambers[at].body?.hunger else 0
+  claim (result is not none) == (hunger >= meal and old @load(at) > 0)
+  claim if result is some(eaten) {
+    eaten.chamber == at
+      and is_permutation(@morsels + [eaten], old @morsels)
+      and @digested[at] == old @digested[at] + 1
+      and @chambers[at].body?.hunger == some(hunger - meal)
+  } else {
+    identical(self, old self)
+  }
+
+  claim every other in 0..@digested.size {
+    other == at or @digested[other] == (old @digested)[other]
+  }
+
+  body = try @chambers[at].body
+  if not body.wants_food() { return none }
+  index = try @morsels.find_where(morsel => morsel.chamber == at)
+  @chambers[at].body = Body { ..body, hunger: body.hunger - meal }
+  @digested[at] += 1
+  @morsels.remove(index)
+}
