@@ -1,0 +1,137 @@
+import ./anatomy { plan, young_gut }
+import ./body { Body }
+import ./canal { are_neighbors }
+
+fn run(edit gut: Gut, edit waves: Waves, beats: Int) {
+  for _ in 0..beats { waves.beat(edit gut) }
+}
+
+fn places(gut: Gut) -> List<Int> { gut.morsels.map(morsel => Int(morsel.chamber)) }
+
+// Chambers 0 to 4 are in a row with a mouth at each end, and a hungry bell branches from the
+// middle.
+fn two_mouths() -> Gut {
+  var gut = Gut()
+  _ = gut.sprout(none, body: Body { role: :mouth, hunger: 0 })
+  for parent in 0..3 { _ = gut.sprout(parent) }
+  _ = gut.sprout(3, body: Body { role: :mouth, hunger: 0 })
+  _ = gut.sprout(2, body: Body { role: :bell, hunger: 1000 })
+  gut
+}
+
+test "a wave carries a morsel one chamber a beat, to the body that digests it" {
+  var gut = two_mouths(), waves = Waves()
+  run(edit gut, edit waves, 5)
+  _ = gut.swallow(4, :krill)
+  for expected in [3, 2, 5] {
+    waves.beat(edit gut)
+    expect places(gut) == [expected]
+  }
+
+  waves.beat(edit gut)
+  expect waves.last.meals == [Morsel { id: 0, flavor: :krill, chamber: 5 }]
+}
+
+test "an empty mouth still sends waves toward the hunger" {
+  var gut = two_mouths(), waves = Waves()
+  for (from, to) in [(0, 1), (1, 2), (2, 5)] {
+    waves.beat(edit gut)
+    expect waves.last.squeezes == [Squeeze { from, to }]
+  }
+}
+
+test "waves that meet head-on stall, and then take turns" {
+  var gut = two_mouths(), waves = Waves()
+  expect gut.swallow(0, :krill) and gut.swallow(4, :krill)
+  run(edit gut, edit waves, 2)
+  expect waves.last.stalls == [Squeeze { from: 1, to: 2 }, Squeeze { from: 3, to: 2 }]
+  run(edit gut, edit waves, 3)
+  expect places(gut) == [1, 3]
+  waves.beat(edit gut)
+  expect places(gut) == [2, 3]
+  run(edit gut, edit waves, 6)
+  expect gut.digested[5] == 2
+}
+
+fn mouths(gut: Gut) -> List<Int> {
+  List.filled_by(gut.chambers.size, at => at).filter(at => plan[at].role == :mouth)
+}
+
+fn feast(edit gut: Gut, edit waves: Waves, beats: Int) {
+  for _ in 0..beats {
+    for mouth in mouths(gut) { _ = gut.swallow(mouth, :krill) }
+    waves.beat(edit gut)
+  }
+}
+
+fn bell_hungers(gut: Gut) -> List<Int> {
+  gut.chambers
+    .filter_map(chamber => chamber.body)
+    .filter(body => body.role == :bell)
+    .map(body => Int(body.hunger))
+}
+
+test "the bells beyond a pinch starve while their share waits, and recover when it gets through" {
+  var gut = young_gut(), waves = Waves()
+  neck = plan.find_where(part => part.place == :stem(13)) else panic("there's no neck")
+  gut.pinch([neck])
+  feast(edit gut, edit waves, 240)
+  expect bell_hungers(gut)[..10].all(hunger => hunger == 1000)
+  expect bell_hungers(gut)[10..].all(hunger => hunger < 600)
+  expect gut.load(neck + 1) == 3
+
+  gut.pinch([])
+  feast(edit gut, edit waves, 120)
+  expect bell_hungers(gut).all(hunger => hunger < 600)
+}
+
+type Visit = feed(u8) | pinch(u8) | let_go | grow
+
+fn visit(edit gut: Gut, act: Visit) {
+  match act {
+    :feed(pick) => {
+      all = mouths(gut)
+      for _ in 0..3 { _ = gut.swallow(all[Int(pick) % all.size], :krill) }
+    }
+    :pinch(pick) => gut.pinch([Int(pick) % gut.chambers.size])
+    :let_go => gut.pinch([])
+    :grow => anatomy.grow(edit gut)
+  }
+}
+
+fn expect_fair_moves(before: Gut, after: Gut, beat: Beat) {
+  for morsel in after.morsels {
+    from = before.morsels.first_where(was => was.id == morsel.id)?.chamber else panic("it's new")
+    if from == morsel.chamber { continue }
+    expect are_neighbors(after.chambers, from, morsel.chamber)
+    expect beat.squeezes.has(Squeeze { from, to: morsel.chamber })
+  }
+
+  for squeeze in beat.squeezes {
+    expect not after.chambers[squeeze.to].is_shut()
+    expect (beat.squeezes + beat.stalls).count(other => other.to == squeeze.to) == 1
+  }
+}
+
+test "whatever visitors do, morsels move a chamber at a time, and all are digested in the end" (
+  acts: List<Visit>,
+) {
+  var gut = young_gut(), waves = Waves()
+  feast(edit gut, edit waves, 2)
+  for act in acts {
+    visit(edit gut, act)
+    for _ in 0..3 {
+      before = gut
+      waves.beat(edit gut)
+      expect_fair_moves(before, gut, waves.last)
+    }
+  }
+
+  gut.pinch([])
+  for _ in 0..1000 {
+    if gut.morsels.is_empty() { break }
+    waves.beat(edit gut)
+  }
+
+  expect gut.digested.sum() == gut.swallowed
+}
