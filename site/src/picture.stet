@@ -1,0 +1,34 @@
+// Puts one frame together from the water, the things that shine, and their glow.
+import browser
+import gpu
+import graphics { Frame }
+import shading { black, transparent }
+import ./glow
+import ./world { World }
+
+pub fn draw(canvas: HTMLCanvasElement, world: World, snow: gpu.Buffer<u32>) {
+  var frame = Frame.new(canvas)
+  sea = world.sea()
+
+  // The water is soft and costly, so it's drawn small.
+  water = frame.render_to_texture(
+    frame.width.ceil_div(3),
+    frame.height.ceil_div(3),
+    transparent,
+    (edit pass) => sea.draw_water(edit pass),
+  )
+  lights = frame.render_to_texture(frame.width, frame.height, transparent, (edit pass) => {
+    pass.camera = sea.camera()
+  })
+
+  halo = glow.around(edit frame, lights, sea.size)
+
+  frame.render_to_screen(black, (edit pass) => {
+    pass.fill(pixel => {
+      light = water.sample(pixel.uv) + lights.sample(pixel.uv) + halo.sample(pixel.uv)
+      glow.expose(light.rgb(), pixel)
+    })
+
+    sea.draw_snow(edit pass, snow, halo)
+  })
+}
