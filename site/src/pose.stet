@@ -1,0 +1,66 @@
+// Where each chamber is, given the line of the stem.
+import shading { Vec2, clamp, direction, mix, random, sin, vec2 }
+import ./anatomy { Side, plan }
+import ./body { Role }
+import ./sea { Sea }
+
+// `heading` points away from the float, and has a length of 1. `lean` goes from -1 to 1 as a branch
+// swings from one side of the stem to the other, and `growth` from 0 to 1 as a new chamber swells.
+pub data Joint { at: Vec2 = vec2(0, 0), heading: Vec2 = vec2(1, 0), lean: F32 = 0, growth: F32 = 0 }
+
+// The distance between a branch's chambers, and its angle from the stem.
+table spread_of(role: Role) -> (F32, F32) {
+  :bell   => (2.7, 1.1)
+  :mouth  => (3.0, 1.35)
+  :shield => (2.7, 1.0)
+  :bud    => (2.5, 1.2)
+  :float  => (0.0, 0.0)
+}
+
+// Parents come first in the list, so each joint is placed after the one that it hangs from.
+pub fn follow(edit joints: [Joint], stem: [Vec2], sea: Sea, seconds: F32) {
+  for at in 0..joints.size {
+    var joint = joints[at]
+    joint.growth = min(joint.growth + seconds * 0.4, 1)
+    match (plan[at].parent, plan[at].place) {
+      (none, _) => joint.lead(stem)
+      (some(parent), :stem(rank)) => joint.trail(joints[parent], stem[rank])
+      (some(parent), :branch(role, side)) => {
+        (length, angle) = spread_of(role)
+        var turn = sin(sea.time * 0.9 - F32(at) * 0.21) * 0.09
+        if plan[parent].place is :stem(_) {
+          joint.lean = mix(joint.lean, lean_toward(side, joints[parent].heading), min(seconds, 1))
+          turn += joint.lean * (angle + random(at) * 0.15)
+        }
+
+        joint.branch_from(joints[parent], turn, length)
+      }
+    }
+
+    joints[at] = joint
+  }
+}
+
+fn Joint.lead(edit self, stem: [Vec2]) {
+  (@at, @heading) = (stem[0], (stem[1] - stem[0]).normalize_or_zero())
+}
+
+fn Joint.trail(edit self, parent: Joint, point: Vec2) {
+  @heading = (point - parent.at).normalize() else parent.heading
+  @at = parent.at.mix(point, @growth)
+}
+
+fn Joint.branch_from(edit self, parent: Joint, turn: F32, length: F32) {
+  @heading = parent.heading.rotate(direction(turn))
+  @at = parent.at + @heading * (length * @growth)
+}
+
+fn lean_toward(side: Side, stem_heading: Vec2) -> F32 {
+  downward: F32 = if stem_heading.x > 0 { 1 } else { -1 }
+  match side {
+    :left => 1
+    :right => -1
+    :below => downward
+    :above => -downward
+  }
+}
