@@ -1,26 +1,26 @@
-import test_tabs { BrowserTab, css, open_blank_tab, open_tab, wait }
+import shading { vec2 }
+import test_tabs { css, open_tab }
+import ./visit { Visit }
 
 with test_tabs
-
-const width = 640
-const height = 400
-
-fn open_tank() -> BrowserTab {
-  tab = open_blank_tab()
-  tab.add_gpu()
-  tab.resize(width, height)
-  tab.visit("/")
-  wait(50ms)
-  tab
-}
 
 test "a browser with no GPU is told so" {
   expect open_tab("/").is_visible("This page needs a browser with WebGPU.")
 }
 
 test "the water is deep blue, and darker below" {
-  tab = open_tank()
+  set_time_limit(120s)
+  tab = Visit().tab
   (top, bottom) = (tab.color_at(css("canvas"), 20.0, 4.0), tab.color_at(css("canvas"), 20.0, 396.0))
   expect top.b > top.g > top.r
   expect top.b > bottom.b + 15 and bottom.b > 10
+}
+
+test "the canal is drawn from end to end, around open water" {
+  set_time_limit(120s)
+  var visit = Visit()
+  visit.watch(6)
+  colony = visit.twin.colony
+  for at in 0..colony.joints.size by 20 { expect visit.color(colony.joints[at].at).b > 80 }
+  expect visit.color(vec2(0, -3)).b < 70
 }

@@ -4,6 +4,7 @@ import gpu
 import graphics { Frame }
 import shading { black, transparent }
 import ./glow
+import ./tube
 import ./world { World }
 
 pub fn draw(canvas: HTMLCanvasElement, world: World, snow: gpu.Buffer<u32>) {
@@ -17,8 +18,14 @@ pub fn draw(canvas: HTMLCanvasElement, world: World, snow: gpu.Buffer<u32>) {
     transparent,
     (edit pass) => sea.draw_water(edit pass),
   )
+  field = frame.render_to_texture(frame.width, frame.height, transparent, (edit pass) => {
+    pass.camera = sea.camera()
+    tube.draw_field(edit pass, world.colony)
+  })
+
   lights = frame.render_to_texture(frame.width, frame.height, transparent, (edit pass) => {
     pass.camera = sea.camera()
+    pass.fill_with_alpha(:add, pixel => tube.wall_at(pixel, field))
   })
 
   halo = glow.around(edit frame, lights, sea.size)

@@ -9,7 +9,7 @@ import shading {
 import ./shapes { hump }
 
 // The tank has the same area in a window of any shape, so the colony always has room.
-const area = 16000
+const area = 13500
 
 // A screen may be left on for weeks, and an F32 can't count that long. So the time starts over
 // after this many seconds, which doesn't show in a sine whose rate is in whole hundredths.

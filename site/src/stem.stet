@@ -31,13 +31,14 @@ fn Stem.resting_points(self, sea: Sea, length: Size) -> List<Vec2> {
   points
 }
 
-// The course leaves room for the bells at the sides, and for the tentacles below. It's never very
-// long and thin, since the stem would kink at its ends.
+// The course leaves room for the bells at the sides, and for the tentacles below. It's a blunt oval
+// that winds along its longer sides, and it's never very thin, since the stem would kink.
 fn course(sea: Sea, angle: F32) -> Vec2 {
-  room = (sea.size * 0.5 - vec2(13, 19)).max(vec2(22, 22))
-  reach = room.min(vec2(room.y, room.x) * 2.6)
-  winding = 0.84 + sin(angle * 2.3 + 1.5) * 0.09 + sin(angle * 4.1 + 0.5) * 0.07
-  direction(angle) * reach * winding - vec2(0, 5)
+  room = (sea.size * 0.5 - vec2(16, 23)).max(vec2(20, 20))
+  reach = room.min(vec2(room.y, room.x) * 2.8)
+  oval = direction(angle).map(x => x * (1.14 - 0.14 * x * x)) * reach
+  bend = vec2(sin(oval.y * 0.07 + angle * 0.3), sin(oval.x * 0.075 + angle * 0.4 + 1))
+  oval + bend * vec2(reach.y, reach.x).map(side => min(side * 0.1, 4.5)) - vec2(0, 3)
 }
 
 // The angle that's a short distance farther along the course.

@@ -1,15 +1,22 @@
 // Everything in the tank. It's all kept on the CPU, so the colony outlives a lost GPU.
+import ./colony { Colony }
 import ./sea { Sea }
 
 pub const step_seconds = 1.0 / 60.0
 
-pub type World { width: Int, height: Int, seconds: F64 = 0.0 }
+pub type World { pub readonly colony: Colony, width: Int, height: Int, seconds: F64 = 0.0 }
 
 // The size is the picture's, in pixels.
-pub fn World.new(width: Int, height: Int) -> World { World { width, height } }
+pub fn World.new(width: Int, height: Int) -> World {
+  World { colony: Colony(Sea(width, height, 0.0)), width, height }
+}
 
 pub fn World.resize(edit self, width: Int, height: Int) { (@width, @height) = (width, height) }
 
 pub fn World.sea(self) -> Sea { Sea(@width, @height, @seconds) }
 
-pub fn World.step(edit self) { @seconds += step_seconds }
+pub fn World.step(edit self) {
+  @seconds += step_seconds
+  (sea, seconds) = (@sea(), F32(step_seconds))
+  @colony.step(sea, seconds)
+}

@@ -1,0 +1,56 @@
+// The living animal. It ties the gut, which goes by beats, to a shape that moves smoothly.
+import ./anatomy { plan }
+import ./gut { Gut }
+import ./look { Look }
+import ./pose { Joint }
+import ./sea { Sea }
+import ./stem { Stem }
+import ./waves { Waves }
+
+const beats_per_second = 4
+
+// `joints` and `looks` have an item for each chamber. `phase` goes from 0 to 1 between beats.
+pub type Colony {
+  pub readonly gut: Gut,
+  pub readonly joints: List<Joint>,
+  pub readonly looks: List<Look>,
+  waves: Waves = Waves(),
+  stem: Stem = Stem(),
+  phase: F32 = 0,
+}
+
+pub fn Colony.new(sea: Sea) -> Colony {
+  gut = anatomy.young_gut()
+  size = gut.chambers.size
+  var colony = Colony {
+    gut,
+    joints: List.filled(size, Joint {}),
+    looks: List.filled(size, Look {}),
+  }
+
+  // One long stroke is enough for every joint to swell and settle.
+  colony.swim(sea, 3)
+  colony
+}
+
+pub fn Colony.step(edit self, sea: Sea, seconds: F32) {
+  @phase += seconds * beats_per_second
+  if @phase >= 1 {
+    @phase -= 1
+    @beat()
+  }
+
+  for at, edit look in @looks { look.follow(@gut.chambers[at], seconds) }
+  @swim(sea, seconds)
+}
+
+fn Colony.beat(edit self) {
+  @waves.beat(edit @gut)
+  for stall in @waves.last.stalls { @looks[stall.from].stall = 1 }
+}
+
+fn Colony.swim(edit self, sea: Sea, seconds: F32) {
+  length = plan[..@joints.size].count(part => part.place is :stem(_))
+  @stem.swim(sea, length, 2 * seconds)
+  pose.follow(edit @joints, @stem.points, sea, seconds)
+}
