@@ -24,3 +24,20 @@ test "the canal is drawn from end to end, around open water" {
   for at in 0..colony.joints.size by 20 { expect visit.color(colony.joints[at].at).b > 80 }
   expect visit.color(vec2(0, -3)).b < 70
 }
+
+test "each kind of body is drawn on its chamber, in its own colors" {
+  set_time_limit(120s)
+  visit = Visit()
+  colony = visit.twin.colony
+
+  cap = visit.color_beyond(0, -6.1)
+  expect cap.r > 200 and cap.r > cap.b + 40
+  lantern = visit.color_beyond(colony.members(:bell)[7], 4.2)
+  expect lantern.r > 200 and lantern.r > lantern.g > lantern.b
+  throat = visit.color_beyond(colony.members(:mouth)[3], 2.2)
+  expect throat.r > 90 and throat.r > throat.g + 30
+  leaf = visit.color_beyond(colony.members(:shield)[7], 3.5)
+  expect leaf.g > 90
+  egg = visit.color_beyond(colony.members(:bud)[3], 2)
+  expect egg.r > 150 and egg.b > 110
+}

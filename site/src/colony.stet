@@ -1,5 +1,7 @@
 // The living animal. It ties the gut, which goes by beats, to a shape that moves smoothly.
+import shading { mix }
 import ./anatomy { plan }
+import ./body { Role }
 import ./gut { Gut }
 import ./look { Look }
 import ./pose { Joint }
@@ -47,10 +49,21 @@ pub fn Colony.step(edit self, sea: Sea, seconds: F32) {
 fn Colony.beat(edit self) {
   @waves.beat(edit @gut)
   for stall in @waves.last.stalls { @looks[stall.from].stall = 1 }
+  for meal in @waves.last.meals { @looks[meal.chamber].eat(meal.flavor) }
 }
 
 fn Colony.swim(edit self, sea: Sea, seconds: F32) {
   length = plan[..@joints.size].count(part => part.place is :stem(_))
-  @stem.swim(sea, length, 2 * seconds)
+  @stem.swim(sea, length, mix(0.3, 2.4, @bell_vigor()) * seconds)
   pose.follow(edit @joints, @stem.points, sea, seconds)
+}
+
+// The chambers of all the bodies that have this role.
+pub fn Colony.members(self, role: Role) -> List<Int> {
+  List.filled_by(@joints.size, at => at).filter(at => plan[at].role == role)
+}
+
+pub fn Colony.bell_vigor(self) -> F32 {
+  bells = @members(:bell)
+  bells.sum(at => @looks[at].vigor) / F32(bells.size)
 }

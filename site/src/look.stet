@@ -1,19 +1,35 @@
 // How a chamber and its body look. The gut changes once a beat, and a Look eases after it.
-import shading { mix }
+import shading { Rgb, mix, rgb, smoothstep }
 import ./body { starving }
 import ./canal { Chamber }
+import ./gut { Flavor }
 
-// Each number is from 0 to 1. `stall` jumps to 1 when a wave stalls, and dies away.
-pub data Look { tension: F32 = 0, signal: F32 = 0, stall: F32 = 0 }
+pub table color_of(flavor: Flavor) -> Rgb {
+  :copepod => rgb(1, 0.42, 0.02)
+  :krill   => rgb(1, 0.06, 0.34)
+  :firefly => rgb(0.08, 1, 0.26)
+}
+
+// Each number is from 0 to 1. `stall` and `flash` jump to 1 at a stall or a meal, and die away.
+// A body's `tint` turns to the color of its last meal.
+pub data Look {
+  tension: F32 = 0,
+  signal: F32 = 0,
+  stall: F32 = 0,
+  vigor: F32 = 1,
+  flash: F32 = 0,
+  last_meal: Flavor = :copepod,
+  tint: Rgb = color_of(:copepod),
+}
 
 pub fn Look.follow(edit self, chamber: Chamber, seconds: F32) {
   // A muscle snaps shut, and is slow to relax.
-  @tension = if chamber.is_shut() {
-    mix(@tension, 1, seconds * 11)
-  } else {
-    mix(@tension, 0, seconds * 4)
-  }
-
+  @tension += (if chamber.is_shut() { (1 - @tension) * 11 } else { @tension * -4 }) * seconds
   @signal = mix(@signal, F32(chamber.signal) / starving, seconds * 1.5)
+  @vigor = mix(@vigor, smoothstep(starving, 250, F32(chamber.body?.hunger else 0)), seconds * 3)
+  @tint = @tint.mix(color_of(@last_meal), seconds * 4)
   @stall = max(@stall - seconds * 0.9, 0)
+  @flash = max(@flash - seconds * 0.8, 0)
 }
+
+pub fn Look.eat(edit self, flavor: Flavor) { (@flash, @last_meal) = (1, flavor) }

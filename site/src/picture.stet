@@ -3,6 +3,7 @@ import browser
 import gpu
 import graphics { Frame }
 import shading { black, transparent }
+import ./bodies
 import ./glow
 import ./tube
 import ./world { World }
@@ -26,6 +27,7 @@ pub fn draw(canvas: HTMLCanvasElement, world: World, snow: gpu.Buffer<u32>) {
   lights = frame.render_to_texture(frame.width, frame.height, transparent, (edit pass) => {
     pass.camera = sea.camera()
     pass.fill_with_alpha(:add, pixel => tube.wall_at(pixel, field))
+    bodies.draw(edit pass, bodies.of(world.colony, sea), sea)
   })
 
   halo = glow.around(edit frame, lights, sea.size)

@@ -48,9 +48,9 @@ fn Sea.water_at(self, at: Vec2, depth: F32) -> Rgb {
   slant = (at.x + 40) / (at.y + @size.y * 0.5 + 70)
   shafts = noise(vec2(slant * 7, 0) + drift) * noise(vec2(slant * 17, 9) - drift * 2)
   daylight = exp(-depth * 3.4) * (0.55 + shafts * 1.1)
-  rgb(0.0012, 0.0018, 0.008)
-    + rgb(0.001, 0.018, 0.045) * daylight
-    + rgb(0.001, 0.003, 0.012) * haze * haze
+  rgb(0.0025, 0.004, 0.015)
+    + rgb(0.001, 0.026, 0.056) * daylight
+    + rgb(0.002, 0.005, 0.018) * haze * haze
 }
 
 data Speck { at: Vec2, radius: F32, light: F32 }

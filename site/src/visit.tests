@@ -44,3 +44,9 @@ pub fn Visit.color(self, at: Vec2) -> TestColor {
   (x, y) = @on_screen(at)
   @tab.color_at(css("canvas"), x, y)
 }
+
+// The color at some distance beyond a chamber, where its body is.
+pub fn Visit.color_beyond(self, chamber: Int, distance: F32) -> TestColor {
+  joint = @twin.colony.joints[chamber]
+  @color(joint.at + joint.heading * distance)
+}
