@@ -32,12 +32,13 @@ test "each kind of body is drawn on its chamber, in its own colors" {
 
   cap = visit.color_beyond(0, -6.1)
   expect cap.r > 200 and cap.r > cap.b + 40
-  lantern = visit.color_beyond(colony.members(:bell)[7], 4.2)
+  lantern = visit.color_beyond(visit.best_fed_bell(), 4.2)
   expect lantern.r > 200 and lantern.r > lantern.g > lantern.b
   throat = visit.color_beyond(colony.members(:mouth)[3], 2.2)
   expect throat.r > 90 and throat.r > throat.g + 30
-  leaf = visit.color_beyond(colony.members(:shield)[7], 3.5)
-  expect leaf.g > 90
+  lamp = visit.color(visit.last_leaf_lamp())
+  expect max(lamp.r, lamp.g) > 200
   egg = visit.color_beyond(colony.members(:bud)[3], 2)
   expect egg.r > 150 and egg.b > 110
+  expect visit.color(colony.tentacles[4].points[2]).r > 70
 }

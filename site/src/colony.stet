@@ -7,6 +7,7 @@ import ./look { Look }
 import ./pose { Joint }
 import ./sea { Sea }
 import ./stem { Stem }
+import ./tentacle { Tentacle }
 import ./waves { Waves }
 
 const beats_per_second = 4
@@ -16,6 +17,7 @@ pub type Colony {
   pub readonly gut: Gut,
   pub readonly joints: List<Joint>,
   pub readonly looks: List<Look>,
+  pub readonly tentacles: List<Tentacle> = [],
   waves: Waves = Waves(),
   stem: Stem = Stem(),
   phase: F32 = 0,
@@ -32,6 +34,7 @@ pub fn Colony.new(sea: Sea) -> Colony {
 
   // One long stroke is enough for every joint to swell and settle.
   colony.swim(sea, 3)
+  colony.tentacles = colony.members(:mouth).map(at => Tentacle(at, colony.joints[at].at))
   colony
 }
 
@@ -44,6 +47,7 @@ pub fn Colony.step(edit self, sea: Sea, seconds: F32) {
 
   for at, edit look in @looks { look.follow(@gut.chambers[at], seconds) }
   @swim(sea, seconds)
+  for edit tentacle in @tentacles { tentacle.trail(@joints[tentacle.mouth], sea, seconds) }
 }
 
 fn Colony.beat(edit self) {

@@ -5,6 +5,7 @@ import graphics { Frame }
 import shading { black, transparent }
 import ./bodies
 import ./glow
+import ./marks { Marks }
 import ./tube
 import ./world { World }
 
@@ -26,6 +27,7 @@ pub fn draw(canvas: HTMLCanvasElement, world: World, snow: gpu.Buffer<u32>) {
 
   lights = frame.render_to_texture(frame.width, frame.height, transparent, (edit pass) => {
     pass.camera = sea.camera()
+    marks_of(world).draw(edit pass, sea)
     pass.fill_with_alpha(:add, pixel => tube.wall_at(pixel, field))
     bodies.draw(edit pass, bodies.of(world.colony, sea), sea)
   })
@@ -40,4 +42,14 @@ pub fn draw(canvas: HTMLCanvasElement, world: World, snow: gpu.Buffer<u32>) {
 
     sea.draw_snow(edit pass, snow, halo)
   })
+}
+
+fn marks_of(world: World) -> Marks {
+  (colony, sea) = (world.colony, world.sea())
+  var marks = Marks()
+  for tentacle in colony.tentacles {
+    tentacle.mark(edit marks, colony.looks[tentacle.mouth].signal, sea)
+  }
+
+  marks
 }

@@ -30,6 +30,10 @@ pub fn Sea.camera(self) -> Camera2d { Camera2d { top_left: @size * -0.5, size: @
 pub fn Sea.from_window(self, uv: Vec2) -> Vec2 { (uv - 0.5) * @size }
 pub fn Sea.to_window(self, at: Vec2) -> Vec2 { at / @size + 0.5 }
 
+pub fn Sea.current(self, at: Vec2) -> Vec2 {
+  vec2(sin(at.y * 0.19 + at.x * 0.04 - @time * 0.45) * 1.7, sin(at.x * 0.11 + @time * 0.31) * 0.7)
+}
+
 pub fn Sea.draw_water(self, edit pass: RenderPass) {
   pass.camera = @camera()
   pass.fill(pixel => @water_at(pixel.position_2d(), pixel.uv.y))

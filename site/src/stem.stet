@@ -10,7 +10,7 @@ pub const spacing = 3.5
 const laps = 10
 
 // `points` has a place for each rank, and `angle` says how far the float is around the course.
-pub type Stem { pub readonly points: List<Vec2> = [], angle: F32 = 1.2 }
+pub type Stem { pub readonly points: List<Vec2> = [], angle: F32 = 1 }
 
 pub fn Stem.new() -> Stem { Stem {} }
 

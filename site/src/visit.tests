@@ -1,7 +1,8 @@
 // Helps the page's tests to find things in the picture. The world has no chance in it, so a twin
 // that's stepped as often as the page's knows where everything should be.
-import shading { Vec2 }
+import shading { Vec2, vec2 }
 import test_tabs { BrowserTab, TestColor, css, open_blank_tab, wait }
+import ./bodies
 import ./world { World }
 
 const width = 800
@@ -16,7 +17,6 @@ pub fn Visit.new() -> Visit {
   tab.resize(width, height)
   tab.set_frame_rate(frames_per_second)
   tab.visit("/")
-  wait(1s / frames_per_second)
   var visit = Visit { tab, twin: World(width, height) }
   visit.next_frame()
   visit
@@ -49,4 +49,18 @@ pub fn Visit.color(self, at: Vec2) -> TestColor {
 pub fn Visit.color_beyond(self, chamber: Int, distance: F32) -> TestColor {
   joint = @twin.colony.joints[chamber]
   @color(joint.at + joint.heading * distance)
+}
+
+// The brightest of the five largest bells.
+pub fn Visit.best_fed_bell(self) -> Int {
+  colony = @twin.colony
+  colony.members(:bell)[5..10].max_by(at => -(colony.gut.chambers[at].body?.hunger else 0))
+    else panic("there are no bells")
+}
+
+// A leaf is nearly clear, and shimmers, but it has a lamp at the end of its midrib.
+pub fn Visit.last_leaf_lamp(self) -> Vec2 {
+  figures = bodies.of(@twin.colony, @twin.sea())
+  leaf = figures.last_where(figure => figure.role == :shield) else panic("there are no shields")
+  leaf.at + vec2(0.8, leaf.curl * 0.64).rotate(leaf.heading) * leaf.size
 }

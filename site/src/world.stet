@@ -4,11 +4,16 @@ import ./sea { Sea }
 
 pub const step_seconds = 1.0 / 60.0
 
+// The colony lives this long before it's first seen, so that its tentacles are already out.
+const head_start_seconds = 10.0
+
 pub type World { pub readonly colony: Colony, width: Int, height: Int, seconds: F64 = 0.0 }
 
 // The size is the picture's, in pixels.
 pub fn World.new(width: Int, height: Int) -> World {
-  World { colony: Colony(Sea(width, height, 0.0)), width, height }
+  var world = World { colony: Colony(Sea(width, height, 0.0)), width, height }
+  while world.seconds < head_start_seconds { world.step() }
+  world
 }
 
 pub fn World.resize(edit self, width: Int, height: Int) { (@width, @height) = (width, height) }
