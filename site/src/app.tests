@@ -1,8 +1,17 @@
 import shading { vec2 }
-import test_tabs { css, open_tab }
+import test_tabs { TestColor, css, open_tab }
+import ./gut { Flavor }
 import ./visit { Visit }
 
 with test_tabs
+
+fn glows(color: TestColor, flavor: Flavor) -> Bool {
+  match flavor {
+    :copepod => color.r > 200 and color.r >= color.g > color.b
+    :krill => color.r > 200 and color.r >= color.b > color.g
+    :firefly => color.g > 200 and color.g >= color.b > color.r
+  }
+}
 
 test "a browser with no GPU is told so" {
   expect open_tab("/").is_visible("This page needs a browser with WebGPU.")
@@ -33,7 +42,7 @@ test "each kind of body is drawn on its chamber, in its own colors" {
   cap = visit.color_beyond(0, -6.1)
   expect cap.r > 200 and cap.r > cap.b + 40
   lantern = visit.color_beyond(visit.best_fed_bell(), 4.2)
-  expect lantern.r > 200 and lantern.r > lantern.g > lantern.b
+  expect glows(lantern, colony.looks[visit.best_fed_bell()].last_meal)
   throat = visit.color_beyond(colony.members(:mouth)[3], 2.2)
   expect throat.r > 90 and throat.r > throat.g + 30
   lamp = visit.color(visit.last_leaf_lamp())
@@ -41,4 +50,19 @@ test "each kind of body is drawn on its chamber, in its own colors" {
   egg = visit.color_beyond(colony.members(:bud)[3], 2)
   expect egg.r > 150 and egg.b > 110
   expect visit.color(colony.tentacles[4].points[2]).r > 70
+}
+
+test "morsels in the gut and prey in the water glow in their own colors" {
+  set_time_limit(120s)
+  visit = Visit()
+  colony = visit.twin.colony
+  seen = colony.seen_morsels(visit.twin.sea())
+  for flavor in Flavor.all {
+    index = colony.gut.morsels.find_last_where(morsel => morsel.flavor == flavor)
+      else panic("there's no {flavor.name} in the gut")
+    expect glows(visit.color(seen[index].at), flavor)
+  }
+
+  prey = visit.twin.plankton.prey[0]
+  expect glows(visit.color(prey.at), prey.flavor)
 }

@@ -35,7 +35,8 @@ pub fn of(colony: Colony, sea: Sea) -> List<Figure> {
         motion: stroke(sea.time * 3.6 - F32(at) * 0.3) * figure.look.vigor,
       })
       :shield => all.append(fan(figure, joint.lean))
-      :mouth | :bud => all.push(figure)
+      :mouth => all.push(Figure { ..figure, motion: figure.look.gape })
+      :bud => all.push(figure)
     }
   }
 

@@ -2,8 +2,9 @@
 import shading { mix }
 import ./anatomy { plan }
 import ./body { Role }
-import ./gut { Gut }
+import ./gut { Flavor, Gut }
 import ./look { Look }
+import ./morsels { Morsels, Seen }
 import ./pose { Joint }
 import ./sea { Sea }
 import ./stem { Stem }
@@ -19,6 +20,7 @@ pub type Colony {
   pub readonly looks: List<Look>,
   pub readonly tentacles: List<Tentacle> = [],
   waves: Waves = Waves(),
+  morsels: Morsels = Morsels(),
   stem: Stem = Stem(),
   phase: F32 = 0,
 }
@@ -47,6 +49,7 @@ pub fn Colony.step(edit self, sea: Sea, seconds: F32) {
 
   for at, edit look in @looks { look.follow(@gut.chambers[at], seconds) }
   @swim(sea, seconds)
+  @morsels.follow(@gut, @joints, seconds)
   for edit tentacle in @tentacles { tentacle.trail(@joints[tentacle.mouth], sea, seconds) }
 }
 
@@ -70,4 +73,14 @@ pub fn Colony.members(self, role: Role) -> List<Int> {
 pub fn Colony.bell_vigor(self) -> F32 {
   bells = @members(:bell)
   bells.sum(at => @looks[at].vigor) / F32(bells.size)
+}
+
+pub fn Colony.seen_morsels(self, sea: Sea) -> List<Seen> { @morsels.seen(@gut, @joints, sea.time) }
+
+// Makes a mouth gape for the food that's coming.
+pub fn Colony.tempt(edit self, mouth: Size) { @looks[mouth].is_tempted = true }
+
+// Returns whether the food went down.
+pub fn Colony.swallow(edit self, mouth: Size, flavor: Flavor) -> Bool {
+  @gut.swallow(mouth, flavor)
 }

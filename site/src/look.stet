@@ -18,6 +18,8 @@ pub data Look {
   stall: F32 = 0,
   vigor: F32 = 1,
   flash: F32 = 0,
+  gape: F32 = 0,
+  is_tempted: Bool = false,
   last_meal: Flavor = :copepod,
   tint: Rgb = color_of(:copepod),
 }
@@ -28,6 +30,7 @@ pub fn Look.follow(edit self, chamber: Chamber, seconds: F32) {
   @signal = mix(@signal, F32(chamber.signal) / starving, seconds * 1.5)
   @vigor = mix(@vigor, smoothstep(starving, 250, F32(chamber.body?.hunger else 0)), seconds * 3)
   @tint = @tint.mix(color_of(@last_meal), seconds * 4)
+  @gape = mix(@gape, if replace(edit @is_tempted, false) { 1 } else { 0 }, seconds * 6)
   @stall = max(@stall - seconds * 0.9, 0)
   @flash = max(@flash - seconds * 0.8, 0)
 }

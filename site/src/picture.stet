@@ -22,7 +22,7 @@ pub fn draw(canvas: HTMLCanvasElement, world: World, snow: gpu.Buffer<u32>) {
   )
   field = frame.render_to_texture(frame.width, frame.height, transparent, (edit pass) => {
     pass.camera = sea.camera()
-    tube.draw_field(edit pass, world.colony)
+    tube.draw_field(edit pass, world.colony, sea)
   })
 
   lights = frame.render_to_texture(frame.width, frame.height, transparent, (edit pass) => {
@@ -51,5 +51,7 @@ fn marks_of(world: World) -> Marks {
     tentacle.mark(edit marks, colony.looks[tentacle.mouth].signal, sea)
   }
 
+  for morsel in colony.seen_morsels(sea) { marks.spark(morsel.at, 0.52, morsel.color * 10) }
+  world.plankton.mark(edit marks)
   marks
 }

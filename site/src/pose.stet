@@ -8,6 +8,9 @@ import ./sea { Sea }
 // swings from one side of the stem to the other, and `growth` from 0 to 1 as a new chamber swells.
 pub data Joint { at: Vec2 = vec2(0, 0), heading: Vec2 = vec2(1, 0), lean: F32 = 0, growth: F32 = 0 }
 
+// Where a mouth's lips are, if this is its chamber.
+pub fn Joint.lips(self) -> Vec2 { @at + @heading * (4.5 * @growth) }
+
 // The distance between a branch's chambers, and its angle from the stem.
 table spread_of(role: Role) -> (F32, F32) {
   :bell   => (2.7, 1.1)

@@ -6,9 +6,6 @@ import ./sea { Sea }
 
 const links = 22
 
-// How far a mouth's lips are from its chamber.
-const throat_length = 4.5
-
 // `mouth` is a chamber's number, and the first point is at its lips.
 pub type Tentacle {
   pub readonly mouth: Size,
@@ -20,9 +17,15 @@ pub fn Tentacle.new(mouth: Size, at: Vec2) -> Tentacle {
   Tentacle { mouth, points: List.filled(links + 1, at) }
 }
 
+// The place that's this many links from the lips.
+pub fn Tentacle.point_at(self, along: F32) -> Vec2 {
+  link = along.floor().to_int_clamped(0, links - 1)
+  @points[link].mix(@points[link + 1], along - F32(link))
+}
+
 // Each point sinks and drifts, and is then pulled back to a link's length from the one before.
 pub fn Tentacle.trail(edit self, mouth: Joint, sea: Sea, seconds: F32) {
-  @points[0] = mouth.at + mouth.heading * (throat_length * mouth.growth)
+  @points[0] = mouth.lips()
   @link_length = mix(@link_length, @wanted_length(sea) / links, seconds * 0.7)
   for k in 1..=links {
     outward = mouth.heading * (14 / F32(k * k))

@@ -2,10 +2,12 @@
 // has a certain strength. So chambers, ducts and branches all flow into one another.
 import gpu
 import graphics { Fragment, RenderPass, Texture }
-import shading { Quad, Rgb, Rgba, Vec2, exp, ln, mix, rgb, saturate, smoothstep }
+import shading { Quad, Rgb, Rgba, Vec2, exp, ln, mix, rgb, saturate, smoothstep, vec2 }
 import ./anatomy { plan }
 import ./colony { Colony }
 import ./look { Look }
+import ./morsels { Seen }
+import ./sea { Sea }
 
 const calm = rgb(0.02, 0.5, 0.8)
 const hungry = rgb(0.42, 0.07, 1.1)
@@ -19,9 +21,9 @@ const reach = 2.4
 data Blob { at: Vec2, heading: Vec2, length: F32, width: F32, color: Rgb }
 
 // The field's alpha is its strength, and its colors are scaled by that.
-pub fn draw_field(edit pass: RenderPass, colony: Colony) {
+pub fn draw_field(edit pass: RenderPass, colony: Colony, sea: Sea) {
   pass.draw_quads(
-    gpu.Buffer.of(blobs(colony)),
+    gpu.Buffer.of(blobs(colony) + colony.seen_morsels(sea).map(bulge)),
     :sum,
     blob => Quad {
       center: blob.at,
@@ -58,6 +60,11 @@ fn blobs(colony: Colony) -> List<Blob> {
   }
 
   all
+}
+
+// A morsel stretches the wall around it, and lights it from within.
+fn bulge(morsel: Seen) -> Blob {
+  Blob { at: morsel.at, heading: vec2(1, 0), length: 1, width: 1, color: morsel.color * 1.5 }
 }
 
 fn wall_color(look: Look) -> Rgb {

@@ -1,17 +1,31 @@
 // Everything in the tank. It's all kept on the CPU, so the colony outlives a lost GPU.
+import shading { vec2 }
 import ./colony { Colony }
+import ./gut { Flavor }
+import ./plankton { Plankton }
 import ./sea { Sea }
 
 pub const step_seconds = 1.0 / 60.0
 
-// The colony lives this long before it's first seen, so that its tentacles are already out.
+// The colony lives this long before it's first seen, so that a meal is already on its way.
 const head_start_seconds = 10.0
 
-pub type World { pub readonly colony: Colony, width: Int, height: Int, seconds: F64 = 0.0 }
+pub type World {
+  pub readonly colony: Colony,
+  pub readonly plankton: Plankton = Plankton(),
+  width: Int,
+  height: Int,
+  seconds: F64 = 0.0,
+}
 
 // The size is the picture's, in pixels.
 pub fn World.new(width: Int, height: Int) -> World {
   var world = World { colony: Colony(Sea(width, height, 0.0)), width, height }
+  for number, mouth in world.colony.members(:mouth) {
+    below = world.colony.joints[mouth].at + vec2(0, 26)
+    for _ in 0..5 { world.plankton.release(below, Flavor.all[number % 3]) }
+  }
+
   while world.seconds < head_start_seconds { world.step() }
   world
 }
@@ -23,5 +37,6 @@ pub fn World.sea(self) -> Sea { Sea(@width, @height, @seconds) }
 pub fn World.step(edit self) {
   @seconds += step_seconds
   (sea, seconds) = (@sea(), F32(step_seconds))
+  @plankton.step(edit @colony, sea, seconds)
   @colony.step(sea, seconds)
 }
