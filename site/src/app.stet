@@ -2,6 +2,8 @@
 import browser
 import gpu
 import graphics
+import shading { Vec2, vec2 }
+import ./gut { Flavor }
 import ./picture
 import ./sea
 import ./world { World, step_seconds }
@@ -12,6 +14,7 @@ const longest_frame_seconds = 0.25
 var screen: HTMLCanvasElement? = none
 var has_gpu: Bool? = none
 var tank: World? = none
+var food = Flavor.krill
 
 // A browser may take its GPU away, as after a long sleep, and then have none for a while.
 task find_gpu {
@@ -49,12 +52,41 @@ task play {
   }
 }
 
+// A finger or a key that's let go in another window is never reported.
+task let_go {
+  loop {
+    await Window.wait_for(["blur"])
+    if edit @tank is some(world) { world.lift_all() }
+  }
+}
+
+fn place_of(event: PointerEvent) -> Vec2 {
+  vec2(F32(event.x / max(event.width, 1.0)), F32(event.y / max(event.height, 1.0)))
+}
+
+fn press(event: PointerEvent) {
+  if edit @tank is some(world) { world.press(event.id, place_of(event), @food) }
+}
+
+fn drag(event: PointerEvent) {
+  if edit @tank is some(world) { world.drag(event.id, place_of(event)) }
+}
+
+fn lift(finger: Int) {
+  if edit @tank is some(world) { world.lift(finger) }
+}
+
 view Page() {
   <main>
     <canvas
       role="img"
       aria-label="A siphonophore, a long chain of glassy bodies, swimming in dark water."
       on.mount={@screen = element}
+      on.pointerdown={press(event)}
+      on.pointermove={drag(event)}
+      on.pointerup={lift(event.id)}
+      on.pointercancel={lift(event.id)}
+      on.contextmenu={event.prevent_default()}
     ></canvas>
     if @has_gpu == false { <p role="alert">"This page needs a browser with WebGPU."</p> }
   </main>

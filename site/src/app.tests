@@ -66,3 +66,42 @@ test "morsels in the gut and prey in the water glow in their own colors" {
   prey = visit.twin.plankton.prey[0]
   expect glows(visit.color(prey.at), prey.flavor)
 }
+
+test "a tap drops food under the finger" {
+  set_time_limit(120s)
+  var visit = Visit()
+  corner = vec2(-55, 15)
+  visit.press(corner)
+  visit.lift()
+  visit.next_frame()
+  dropped = visit.twin.plankton.prey.filter(prey => (prey.at - corner).length() < 3)
+  expect dropped.size == 6 and glows(visit.color(dropped[0].at), :krill)
+}
+
+test "a pinch fades the bells beyond it, until their share gets through" {
+  set_time_limit(240s)
+  var visit = Visit()
+  bell = visit.best_fed_bell()
+  visit.press(visit.neck())
+  visit.press(vec2(10, -5), finger: 2)
+  visit.watch(45)
+  faded = visit.color_beyond(bell, 4.2)
+  expect max(faded.r, faded.g) < 100
+  near_bell = visit.twin.colony.members(:bell)[13]
+  expect glows(visit.color_beyond(near_bell, 2.7), visit.twin.colony.looks[near_bell].last_meal)
+  expect visit.color(visit.neck() + vec2(0, 4)).g > 180
+
+  visit.lift()
+  visit.watch(15)
+  lit = visit.color_beyond(bell, 4.2)
+  expect max(lit.r, lit.g) > 200
+}
+
+test "a finger drags the stem" {
+  set_time_limit(120s)
+  var visit = Visit()
+  visit.press(visit.neck())
+  visit.drag(vec2(55, 38))
+  visit.watch(1)
+  expect (visit.neck() - vec2(55, 38)).length() < 2 and visit.color(visit.neck()).b > 120
+}

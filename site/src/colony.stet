@@ -1,5 +1,5 @@
 // The living animal. It ties the gut, which goes by beats, to a shape that moves smoothly.
-import shading { mix }
+import shading { Vec2, mix }
 import ./anatomy { plan }
 import ./body { Role }
 import ./gut { Flavor, Gut }
@@ -12,6 +12,11 @@ import ./tentacle { Tentacle }
 import ./waves { Waves }
 
 const beats_per_second = 4
+
+// A finger this near to the stem takes hold of it.
+const pinching_distance = 3.6
+
+pub data Pinch { chamber: Size, at: Vec2 }
 
 // `joints` and `looks` have an item for each chamber. `phase` goes from 0 to 1 between beats.
 pub type Colony {
@@ -34,13 +39,15 @@ pub fn Colony.new(sea: Sea) -> Colony {
     looks: List.filled(size, Look {}),
   }
 
-  // One long stroke is enough for every joint to swell and settle.
-  colony.swim(sea, 3)
+  // One long step is enough for every joint to swell and settle.
+  colony.stem.swim(sea, colony.stem_chambers().size, 0)
+  pose.follow(edit colony.joints, colony.stem.points, sea, 3)
   colony.tentacles = colony.members(:mouth).map(at => Tentacle(at, colony.joints[at].at))
   colony
 }
 
-pub fn Colony.step(edit self, sea: Sea, seconds: F32) {
+pub fn Colony.step(edit self, pinches: [Pinch], sea: Sea, seconds: F32) {
+  @gut.pinch(pinches.map(pinch => pinch.chamber))
   @phase += seconds * beats_per_second
   if @phase >= 1 {
     @phase -= 1
@@ -48,7 +55,7 @@ pub fn Colony.step(edit self, sea: Sea, seconds: F32) {
   }
 
   for at, edit look in @looks { look.follow(@gut.chambers[at], seconds) }
-  @swim(sea, seconds)
+  @swim(pinches, sea, seconds)
   @morsels.follow(@gut, @joints, seconds)
   for edit tentacle in @tentacles { tentacle.trail(@joints[tentacle.mouth], sea, seconds) }
 }
@@ -59,10 +66,27 @@ fn Colony.beat(edit self) {
   for meal in @waves.last.meals { @looks[meal.chamber].eat(meal.flavor) }
 }
 
-fn Colony.swim(edit self, sea: Sea, seconds: F32) {
-  length = plan[..@joints.size].count(part => part.place is :stem(_))
-  @stem.swim(sea, length, mix(0.3, 2.4, @bell_vigor()) * seconds)
+// The colony goes as fast as its bells are fed, and nowhere while it's held.
+fn Colony.swim(edit self, pinches: [Pinch], sea: Sea, seconds: F32) {
+  speed = if pinches.is_empty() { mix(0.3, 2.4, @bell_vigor()) } else { 0 }
+  @stem.relax(seconds)
+  @stem.swim(sea, @stem_chambers().size, speed * seconds)
+  for pinch in pinches {
+    if plan[pinch.chamber].place is :stem(rank) { @stem.pull(rank, pinch.at) }
+  }
+
   pose.follow(edit @joints, @stem.points, sea, seconds)
+}
+
+// The stem's chambers, in order from the float.
+pub fn Colony.stem_chambers(self) -> List<Int> {
+  List.filled_by(@joints.size, at => at).filter(at => plan[at].place is :stem(_))
+}
+
+// The chamber that a finger here would pinch.
+pub fn Colony.chamber_under(self, finger: Vec2) -> Size? {
+  nearest = try @stem_chambers().min_by(at => (@joints[at].at - finger).length())
+  if (@joints[nearest].at - finger).length() < pinching_distance { nearest } else { none }
 }
 
 // The chambers of all the bodies that have this role.

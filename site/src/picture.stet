@@ -51,7 +51,8 @@ fn marks_of(world: World) -> Marks {
     tentacle.mark(edit marks, colony.looks[tentacle.mouth].signal, sea)
   }
 
-  for morsel in colony.seen_morsels(sea) { marks.spark(morsel.at, 0.52, morsel.color * 10) }
+  for morsel in colony.seen_morsels(sea) { marks.spark(morsel.at, 0.44, morsel.color * 12) }
   world.plankton.mark(edit marks)
+  world.fingers.mark(edit marks, colony)
   marks
 }

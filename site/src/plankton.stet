@@ -56,10 +56,13 @@ pub fn Plankton.step(edit self, edit colony: Colony, sea: Sea, seconds: F32) {
   @prey.retain(prey => prey.age < life_seconds)
 }
 
-// A hungrier mouth lures more wild copepods, so the colony gets by when there are no visitors.
+// The lures bring wild copepods, so the colony gets by when there are no visitors. They stay away
+// while enough food is on its way, which for a hungrier mouth is more.
 fn Plankton.answer_lures(edit self, colony: Colony, seconds: F32) {
+  food_per_mouth = F32(@prey.size + colony.gut.morsels.size) / F32(colony.tentacles.size)
   for tentacle in colony.tentacles {
-    if @chance() < colony.looks[tentacle.mouth].signal * 0.55 * seconds {
+    enough = 2 + colony.looks[tentacle.mouth].signal * 6
+    if food_per_mouth < enough and @chance() < seconds {
       @release(tentacle.point_at(12) + direction(@chance() * tau) * 15, :copepod)
     }
   }

@@ -1,22 +1,54 @@
 // The line of the stem, which follows a winding course around the tank.
 import math { tau }
-import shading { Vec2, direction, modulo, sin, vec2 }
+import shading { Vec2, clamp, direction, modulo, sin, vec2 }
 import ./sea { Sea }
 
 // The distance between two chambers.
-pub const spacing = 3.5
+const spacing = 3.5
 
 // The course winds differently on each lap, and repeats after this many.
 const laps = 10
 
-// `points` has a place for each rank, and `angle` says how far the float is around the course.
-pub type Stem { pub readonly points: List<Vec2> = [], angle: F32 = 1 }
+// `points` has a place for each rank, and `strays` says how far each has been dragged off the
+// course. `angle` is how far the float has come around it.
+pub type Stem { pub readonly points: List<Vec2> = [], strays: List<Vec2> = [], angle: F32 = 0.6 }
 
 pub fn Stem.new() -> Stem { Stem {} }
 
 pub fn Stem.swim(edit self, sea: Sea, length: Size, distance: F32) {
   @angle = modulo(advance(sea, @angle, distance), laps * tau)
+  @strays.grow_by(length - @strays.size, @strays.last() else Vec2.zero())
   @points = @resting_points(sea, length)
+  for rank, edit point in @points { point += @strays[rank] }
+}
+
+// Smooths out the bends that a finger has left, and lets the stem drift back to its course.
+pub fn Stem.relax(edit self, seconds: F32) {
+  before = copy @strays
+  for rank, edit stray in @strays {
+    between = before[max(rank - 1, 0)].mix(before[min(rank + 1, before.size - 1)], 0.5)
+    stray = stray.mix(between, seconds * 40) * (1 - seconds * 0.4)
+  }
+}
+
+// Puts one point under a finger, and the rest follow it like a rope.
+pub fn Stem.pull(edit self, rank: Size, finger: Vec2) {
+  @nudge(rank, finger - @points[rank])
+  for behind in rank + 1..@points.size { @follow(behind, behind - 1) }
+  for ahead in reverse 0..rank { @follow(ahead, ahead + 1) }
+}
+
+fn Stem.follow(edit self, rank: Size, leader: Size) {
+  link = @points[rank] - @points[leader]
+  @nudge(
+    rank,
+    link.normalize_or_zero() * clamp(link.length(), spacing * 0.75, spacing * 1.2) - link,
+  )
+}
+
+fn Stem.nudge(edit self, rank: Size, by: Vec2) {
+  @points[rank] += by
+  @strays[rank] += by
 }
 
 fn Stem.resting_points(self, sea: Sea, length: Size) -> List<Vec2> {

@@ -3,6 +3,7 @@
 import shading { Vec2, vec2 }
 import test_tabs { BrowserTab, TestColor, css, open_blank_tab, wait }
 import ./bodies
+import ./gut { Flavor }
 import ./world { World }
 
 const width = 800
@@ -64,3 +65,22 @@ pub fn Visit.last_leaf_lamp(self) -> Vec2 {
   leaf = figures.last_where(figure => figure.role == :shield) else panic("there are no shields")
   leaf.at + vec2(0.8, leaf.curl * 0.64).rotate(leaf.heading) * leaf.size
 }
+
+pub fn Visit.press(edit self, at: Vec2, flavor: Flavor = :krill, finger: Int = 1) {
+  (x, y) = @on_screen(at)
+  @tab.finger_down(css("canvas"), x, y, finger: finger)
+  @twin.press(finger, @twin.sea().to_window(at), flavor)
+}
+
+pub fn Visit.drag(edit self, at: Vec2, finger: Int = 1) {
+  (x, y) = @on_screen(at)
+  @tab.finger_move(css("canvas"), x, y, finger: finger)
+  @twin.drag(finger, @twin.sea().to_window(at))
+}
+
+pub fn Visit.lift(edit self, finger: Int = 1) {
+  @tab.finger_up(finger: finger)
+  @twin.lift(finger)
+}
+
+pub fn Visit.neck(self) -> Vec2 { @twin.colony.joints[@twin.colony.stem_chambers()[14]].at }

@@ -1,6 +1,7 @@
 // Everything in the tank. It's all kept on the CPU, so the colony outlives a lost GPU.
-import shading { vec2 }
+import shading { Vec2, saturate, vec2 }
 import ./colony { Colony }
+import ./fingers { Fingers }
 import ./gut { Flavor }
 import ./plankton { Plankton }
 import ./sea { Sea }
@@ -13,6 +14,7 @@ const head_start_seconds = 10.0
 pub type World {
   pub readonly colony: Colony,
   pub readonly plankton: Plankton = Plankton(),
+  pub readonly fingers: Fingers = Fingers(),
   width: Int,
   height: Int,
   seconds: F64 = 0.0,
@@ -37,6 +39,25 @@ pub fn World.sea(self) -> Sea { Sea(@width, @height, @seconds) }
 pub fn World.step(edit self) {
   @seconds += step_seconds
   (sea, seconds) = (@sea(), F32(step_seconds))
+  @fingers.step(edit @plankton, seconds)
   @plankton.step(edit @colony, sea, seconds)
-  @colony.step(sea, seconds)
+  @colony.step(@fingers.pinches(), sea, seconds)
 }
+
+// `uv` runs from (0, 0) to (1, 1) across the window.
+pub fn World.press(edit self, finger: Int, uv: Vec2, flavor: Flavor) {
+  at = @sea().from_window(uv)
+  match @colony.chamber_under(at) {
+    some(chamber) => @fingers.pinch(finger, at, chamber)
+    none => @fingers.sprinkle(finger, at, flavor, edit @plankton)
+  }
+}
+
+// A mouse can be dragged out of the window, but it can't take the colony with it.
+pub fn World.drag(edit self, finger: Int, uv: Vec2) {
+  @fingers.move(finger, @sea().from_window(uv.map(saturate)))
+}
+
+pub fn World.lift(edit self, finger: Int) { @fingers.lift(finger) }
+
+pub fn World.lift_all(edit self) { @fingers = Fingers() }

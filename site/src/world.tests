@@ -35,3 +35,79 @@ test "in crowded water, new food takes the place of the oldest" {
   expect world.plankton.prey.size == 200
   expect world.plankton.prey.count(prey => prey.flavor == :firefly) == 5
 }
+
+fn World.press_stem(edit self, finger: Int, rank: Int) -> Int {
+  chamber = @colony.stem_chambers()[rank]
+  @press(finger, @sea().to_window(@colony.joints[chamber].at), :krill)
+  chamber
+}
+
+fn World.pinched(self) -> List<Int> {
+  @colony.stem_chambers().filter(at => @colony.gut.chambers[at].is_pinched)
+}
+
+test "a tap on the water drops six prey, and a held finger seven more each second" {
+  var world = World(1600, 1000)
+  world.run(30)
+  world.press(1, vec2(0.05, 0.9), :firefly)
+  expect world.plankton.prey.count(prey => prey.flavor == :firefly) == 6
+  for _ in 0..62 { world.step() }
+  world.lift(1)
+  world.run(1)
+  expect world.plankton.prey.count(prey => prey.flavor == :firefly) == 13
+  expect world.pinched().is_empty()
+}
+
+test "several visitors can pinch and feed at once, and a pinch lasts until its last finger lifts" {
+  var world = World(1600, 1000)
+  (neck, tail) = (world.press_stem(1, 13), world.press_stem(2, 40))
+  _ = world.press_stem(3, 13)
+  world.press(4, vec2(0.05, 0.9), :firefly)
+  world.run(1)
+  expect world.pinched() == [neck, tail]
+  for finger in [1, 2, 4] { world.lift(finger) }
+  world.step()
+  expect world.pinched() == [neck]
+  world.lift_all()
+  world.step()
+  expect world.pinched().is_empty()
+}
+
+test "a dragged stem follows the finger to the window's edge without tearing, and swims back" {
+  var world = World(1600, 1000)
+  held = world.press_stem(1, 30)
+  world.drag(1, vec2(-3, 0.5))
+  world.run(3)
+  expect (world.sea().to_window(world.colony.joints[held].at) - vec2(0, 0.5)).length() < 0.02
+  points = world.colony.stem_chambers().map(at => world.colony.joints[at].at)
+  for rank in 1..points.size { expect (points[rank] - points[rank - 1]).length() < 4.3 }
+
+  world.lift(1)
+  world.run(10)
+  expect world.sea().to_window(world.colony.joints[held].at).x > 0.5
+}
+
+type Percent = u8 where it <= 100
+
+type Act =
+  | press(Bool, Percent, Percent)
+  | grab(Bool, Percent)
+  | drag(Bool, Percent, Percent)
+  | lift(Bool)
+  | resize(u16, u16)
+
+test "no touches or window sizes can throw the colony to infinity" (acts: List<Act>) {
+  var world = World { colony: Colony(Sea(160, 100, 0.0)), width: 160, height: 100 }
+  for act in acts {
+    match act {
+      :press(is_left, x, y) => world.press(Int(is_left), vec2(F32(x), F32(y)) / 100, :krill)
+      :grab(is_left, rank) => _ = world.press_stem(Int(is_left), rank % 46)
+      :drag(is_left, x, y) => world.drag(Int(is_left), vec2(F32(x), F32(y)) / 100)
+      :lift(is_left) => world.lift(Int(is_left))
+      :resize(width, height) => world.resize(width, height)
+    }
+
+    world.step()
+    expect world.colony.joints.all(joint => joint.at.is_finite() and joint.heading.is_finite())
+  }
+}
