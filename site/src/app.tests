@@ -1,4 +1,5 @@
-import shading { vec2 }
+import math { tau }
+import shading { direction, vec2 }
 import test_tabs { TestColor, css, open_tab }
 import ./gut { Flavor }
 import ./visit { Visit }
@@ -104,4 +105,22 @@ test "a finger drags the stem" {
   visit.drag(vec2(55, 38))
   visit.watch(1)
   expect (visit.neck() - vec2(55, 38)).length() < 2 and visit.color(visit.neck()).b > 120
+}
+
+test "an arrowhead points to the hungrier side, and red rays mark a stall" {
+  set_time_limit(120s)
+  var visit = Visit()
+  (float, next) = (visit.twin.colony.joints[0], visit.twin.colony.joints[1])
+  expect visit.twin.colony.looks[0].hungrier_side == 1
+  toward = (next.at - float.at).normalize_or_zero() * 0.33
+  expect visit.color(float.at + toward).r > visit.color(float.at - toward).r + 20
+
+  visit.watch_until(colony => colony.looks.any(look => look.jolt > 0.9))
+  colony = visit.twin.colony
+  meeting = colony.looks.find_where(look => look.jolt > 0.6) else panic("the stall has faded")
+  jolt = colony.looks[meeting].jolt
+  ray = visit.color(
+    colony.joints[meeting].at + direction(tau * 0.3) * (3 - jolt * jolt * 1.6 + jolt * 0.5)
+  )
+  expect ray.r > 180 and ray.r > ray.g + 40
 }

@@ -2,6 +2,7 @@
 import shading { Vec2, mix }
 import ./anatomy { plan }
 import ./body { Role }
+import ./canal
 import ./gut { Flavor, Gut }
 import ./look { Look }
 import ./morsels { Morsels, Seen }
@@ -62,7 +63,12 @@ pub fn Colony.step(edit self, pinches: [Pinch], sea: Sea, seconds: F32) {
 
 fn Colony.beat(edit self) {
   @waves.beat(edit @gut)
-  for stall in @waves.last.stalls { @looks[stall.from].stall = 1 }
+  for at, edit look in @looks { look.hungrier_side = canal.hungrier_side(@gut.chambers, at) }
+  for stall in @waves.last.stalls {
+    @looks[stall.from].stall = 1
+    @looks[stall.to].jolt = 1
+  }
+
   for meal in @waves.last.meals { @looks[meal.chamber].eat(meal.flavor) }
 }
 

@@ -10,12 +10,15 @@ pub table color_of(flavor: Flavor) -> Rgb {
   :firefly => rgb(0.08, 1, 0.26)
 }
 
-// Each number is from 0 to 1. `stall` and `flash` jump to 1 at a stall or a meal, and die away.
-// A body's `tint` turns to the color of its last meal.
+// Each number is from 0 to 1, and three of them jump to 1 and die away: `stall` when the chamber's
+// own wave stalls, `jolt` when two waves meet at it, and `flash` at a meal. A body's `tint` turns to
+// the color of its last meal.
 pub data Look {
   tension: F32 = 0,
   signal: F32 = 0,
+  hungrier_side: Size? = none,
   stall: F32 = 0,
+  jolt: F32 = 0,
   vigor: F32 = 1,
   flash: F32 = 0,
   gape: F32 = 0,
@@ -32,6 +35,7 @@ pub fn Look.follow(edit self, chamber: Chamber, seconds: F32) {
   @tint = @tint.mix(color_of(@last_meal), seconds * 4)
   @gape = mix(@gape, if replace(edit @is_tempted, false) { 1 } else { 0 }, seconds * 6)
   @stall = max(@stall - seconds * 0.9, 0)
+  @jolt = max(@jolt - seconds * 1.3, 0)
   @flash = max(@flash - seconds * 0.8, 0)
 }
 

@@ -6,6 +6,7 @@ import shading { black, transparent }
 import ./bodies
 import ./glow
 import ./marks { Marks }
+import ./signs
 import ./tube
 import ./world { World }
 
@@ -52,6 +53,7 @@ fn marks_of(world: World) -> Marks {
   }
 
   for morsel in colony.seen_morsels(sea) { marks.spark(morsel.at, 0.44, morsel.color * 12) }
+  signs.mark(edit marks, colony)
   world.plankton.mark(edit marks)
   world.fingers.mark(edit marks, colony)
   marks

@@ -8,6 +8,7 @@ import ./colony { Colony }
 import ./look { Look }
 import ./morsels { Seen }
 import ./sea { Sea }
+import ./shapes { inside }
 
 const calm = rgb(0.02, 0.5, 0.8)
 const hungry = rgb(0.42, 0.07, 1.1)
@@ -39,7 +40,7 @@ fn blobs(colony: Colony) -> List<Blob> {
   for at, joint in colony.joints {
     look = colony.looks[at]
     size = joint.growth * (if plan[at].place is :stem(_) { 1.15 } else { 0.8 })
-    width = size * mix(1, 0.3, look.tension)
+    width = size * mix(1, 0.36, look.tension)
     all.push(Blob {
       at: joint.at,
       heading: joint.heading,
@@ -78,8 +79,10 @@ fn wall_color(look: Look) -> Rgb {
 pub fn wall_at(pixel: Fragment, field: Texture) -> Rgba {
   here = field.sample(pixel.uv)
   strength = max(here.a, 1e-4)
-  softness = pixel.width_of(_ => strength) + 1e-4
-  rim = saturate(ln(strength) / ln(wall))
-  cover = smoothstep(wall - softness, wall + softness, strength)
+
+  // This is 1 at the wall, and changes more evenly than the strength does.
+  outward = ln(strength) / ln(wall)
+  cover = inside(outward - 1, pixel.width_of(_ => outward) * 0.8 + 1e-3) * smoothstep(0.01, 0.1, strength)
+  rim = saturate(outward)
   (here.rgb() / strength).with_alpha(cover * (0.12 + rim * rim * rim * 0.9))
 }

@@ -3,6 +3,7 @@
 import shading { Vec2, vec2 }
 import test_tabs { BrowserTab, TestColor, css, open_blank_tab, wait }
 import ./bodies
+import ./colony { Colony }
 import ./gut { Flavor }
 import ./world { World }
 
@@ -32,6 +33,19 @@ pub fn Visit.next_frame(edit self) {
 pub fn Visit.watch(edit self, seconds: Int) {
   @tab.set_gpu_drawing(false)
   for _ in 1..seconds * frames_per_second { @next_frame() }
+  @tab.set_gpu_drawing(true)
+  @next_frame()
+}
+
+// Draws the frame after the one in which something comes true.
+pub fn Visit.watch_until(edit self, has_happened: fn(Colony) -> Bool) {
+  @tab.set_gpu_drawing(false)
+  for _ in 0..90 * frames_per_second {
+    if has_happened(@twin.colony) { break }
+    @next_frame()
+  }
+
+  expect has_happened(@twin.colony)
   @tab.set_gpu_drawing(true)
   @next_frame()
 }
