@@ -20,6 +20,7 @@ const big_bells = 10
 const neck_length = 4
 const first_groups = 5
 const most_groups = 8
+const meals_per_chamber = 14
 
 const group: List<Branch?> = [
   Branch { role: :shield, side: :above },
@@ -65,6 +66,11 @@ pub fn young_gut() -> Gut {
   var gut = Gut()
   for _ in 0..first_size { grow(edit gut) }
   gut
+}
+
+// The colony earns each new chamber by digesting.
+pub fn is_ready_to_grow(gut: Gut) -> Bool {
+  gut.chambers.size < min(first_size + gut.digested.sum() / meals_per_chamber, plan.size)
 }
 
 // Adds the plan's next chamber, if there is one. Bodies begin at different hungers, so that they

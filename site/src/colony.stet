@@ -70,6 +70,15 @@ fn Colony.beat(edit self) {
   }
 
   for meal in @waves.last.meals { @looks[meal.chamber].eat(meal.flavor) }
+  if anatomy.is_ready_to_grow(@gut) { @grow() }
+}
+
+fn Colony.grow(edit self) {
+  at = @joints.size
+  anatomy.grow(edit @gut)
+  if plan[at].role == :mouth { @tentacles.push(Tentacle(at, @joints[at - 1].at)) }
+  @joints.push(Joint {})
+  @looks.push(Look {})
 }
 
 // The colony goes as fast as its bells are fed, and nowhere while it's held.

@@ -111,3 +111,15 @@ test "no touches or window sizes can throw the colony to infinity" (acts: List<A
     expect world.colony.joints.all(joint => joint.at.is_finite() and joint.heading.is_finite())
   }
 }
+
+test "the colony grows a chamber for every fourteen meals, and its new mouths fish too" {
+  set_time_limit(120s)
+  var world = World(1600, 1000)
+  world.run(120)
+  gut = world.colony.gut
+  expect gut.digested.sum() > 140 and gut.chambers.size == 101 + gut.digested.sum() / 14
+
+  world.run(300)
+  expect world.colony.joints.size == 146
+  expect world.colony.tentacles.map(tentacle => Int(tentacle.mouth)) == world.colony.members(:mouth)
+}
