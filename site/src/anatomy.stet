@@ -78,5 +78,8 @@ pub fn is_ready_to_grow(gut: Gut) -> Bool {
 pub fn grow(edit gut: Gut) {
   at = gut.chambers.size
   part = plan.get(at) else return
-  _ = gut.sprout(part.parent, body: part.role.map(role => Body { role, hunger: at * 137 % 400 }))
+  _ = gut.sprout(part.parent, body: part.role.map(role => Body {
+    role,
+    hunger: min(at * 137 % 400, role.peak),
+  }))
 }

@@ -2,6 +2,7 @@ import math { tau }
 import shading { direction, vec2 }
 import test_tabs { TestColor, css, open_tab }
 import ./gut { Flavor }
+import ./look { color_of }
 import ./visit { Visit }
 
 with test_tabs
@@ -48,7 +49,8 @@ test "each kind of body is drawn on its chamber, in its own colors" {
   expect throat.r > 90 and throat.r > throat.g + 30
   lamp = visit.color(visit.last_leaf_lamp())
   expect max(lamp.r, lamp.g) > 200
-  egg = visit.color_beyond(colony.members(:bud)[3], 2)
+  bud = colony.members(:bud)[3]
+  egg = visit.color_beyond(bud, 2 + colony.looks[bud].swelling * 0.8)
   expect egg.r > 150 and egg.b > 110
   expect visit.color(colony.tentacles[4].points[2]).r > 70
 }
@@ -123,4 +125,23 @@ test "an arrowhead points to the hungrier side, and red rays mark a stall" {
     colony.joints[meeting].at + direction(tau * 0.3) * (3 - jolt * jolt * 1.6 + jolt * 0.5)
   )
   expect ray.r > 180 and ray.r > ray.g + 40
+}
+
+test "a medusa swims off, in the color of its food" {
+  set_time_limit(240s)
+  var visit = Visit()
+  visit.press(vec2(0, 0))
+  visit.watch_until(colony => colony.medusae.any(medusa => medusa.figure().size > 3.9))
+  medusa = visit.twin.colony.medusae[0].figure()
+  flavor = Flavor.all.first_where(flavor => color_of(flavor) == medusa.look.tint)
+    else panic("it has no food's color")
+  expect glows(visit.color(medusa.at + medusa.heading * 1.8), flavor)
+
+  // Its threads make stripes behind the rim.
+  stripes = List.filled_by(5, k => {
+    color = visit.color(medusa.at + vec2(5.5, F32(k) * 0.13).rotate(medusa.heading))
+    color.r + color.g
+  })
+
+  expect (stripes.max() else 0) > (stripes.min() else 0) + 40
 }

@@ -1,10 +1,10 @@
 // Draws each of the colony's bodies on its chamber.
 import gpu
 import graphics { RenderPass }
-import shading { direction, random, sin, smoothstep }
+import shading { direction, random }
 import ./anatomy { plan }
 import ./colony { Colony }
-import ./figure { Figure }
+import ./figure { Figure, stroke }
 import ./sea { Sea }
 
 pub fn draw(edit pass: RenderPass, figures: [Figure], sea: Sea) {
@@ -17,7 +17,7 @@ pub fn draw(edit pass: RenderPass, figures: [Figure], sea: Sea) {
 }
 
 pub fn of(colony: Colony, sea: Sea) -> List<Figure> {
-  var all = List<Figure>()
+  var all = colony.medusae.map(medusa => medusa.figure())
   for at, joint in colony.joints {
     role = plan[at].role else continue
     figure = Figure {
@@ -36,15 +36,12 @@ pub fn of(colony: Colony, sea: Sea) -> List<Figure> {
       })
       :shield => all.append(fan(figure, joint.lean))
       :mouth => all.push(Figure { ..figure, motion: figure.look.gape })
-      :bud => all.push(figure)
+      :bud => all.push(Figure { ..figure, size: figure.size * (1 + figure.look.swelling * 0.4) })
     }
   }
 
   all
 }
-
-// How far a bell has contracted. It spends most of each cycle relaxed.
-pub fn stroke(angle: F32) -> F32 { smoothstep(-0.4, 1, sin(angle + sin(angle) * 0.5)) }
 
 // New bells form behind the float, so the nearest to it are the smallest.
 fn size_of(at: Size) -> F32 {

@@ -3,7 +3,7 @@
 import ./body { Body, Hunger }
 
 // The signal loses this much in each chamber, so the nearer of two equal calls sounds stronger.
-const fade = 5
+const fade = 10
 
 // A chamber at the end of a branch has a `body`. `clenched_for` counts the beats until its muscle
 // relaxes.

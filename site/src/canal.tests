@@ -11,12 +11,12 @@ fn between(first: Hunger, last: Hunger, pinched: Size? = none) -> List<Chamber> 
 fn signals(chambers: [Chamber]) -> List<Int> { chambers.map(chamber => Int(chamber.signal)) }
 
 test "a call fades with distance, and a body with no room for a meal makes none" {
-  expect signals(between(800, 299)) == [800, 795, 790, 785, 780]
+  expect signals(between(800, 299)) == [800, 790, 780, 770, 760]
   expect signals(between(299, 299)) == [0, 0, 0, 0, 0]
 }
 
 test "a pinch halves the call that passes through it" {
-  expect signals(between(800, 0, pinched: 2)) == [800, 795, 395, 390, 385]
+  expect signals(between(800, 0, pinched: 2)) == [800, 790, 390, 380, 370]
 }
 
 test "the hungrier side is the one with the stronger call" {
@@ -39,7 +39,7 @@ fn heard_at(chambers: [Chamber], at: Size, asked_by: Size?) -> Int {
   var loudest = 0
   for other in 0..chambers.size {
     if asked_by != other and are_neighbors(chambers, at, other) {
-      loudest = max(loudest, heard_at(chambers, other, at) - 5)
+      loudest = max(loudest, heard_at(chambers, other, at) - 10)
     }
   }
 

@@ -3,8 +3,9 @@ import shading { Vec2, mix }
 import ./anatomy { plan }
 import ./body { Role }
 import ./canal
-import ./gut { Flavor, Gut }
+import ./gut { Flavor, Gut, Morsel }
 import ./look { Look }
+import ./medusa { Medusa }
 import ./morsels { Morsels, Seen }
 import ./pose { Joint }
 import ./sea { Sea }
@@ -13,6 +14,7 @@ import ./tentacle { Tentacle }
 import ./waves { Waves }
 
 const beats_per_second = 4
+const meals_per_medusa = 2
 
 // A finger this near to the stem takes hold of it.
 const pinching_distance = 3.6
@@ -25,6 +27,7 @@ pub type Colony {
   pub readonly joints: List<Joint>,
   pub readonly looks: List<Look>,
   pub readonly tentacles: List<Tentacle> = [],
+  pub readonly medusae: List<Medusa> = [],
   waves: Waves = Waves(),
   morsels: Morsels = Morsels(),
   stem: Stem = Stem(),
@@ -59,6 +62,8 @@ pub fn Colony.step(edit self, pinches: [Pinch], sea: Sea, seconds: F32) {
   @swim(pinches, sea, seconds)
   @morsels.follow(@gut, @joints, seconds)
   for edit tentacle in @tentacles { tentacle.trail(@joints[tentacle.mouth], sea, seconds) }
+  for edit medusa in @medusae { medusa.swim(sea, seconds) }
+  @medusae.retain(medusa => not medusa.is_gone())
 }
 
 fn Colony.beat(edit self) {
@@ -69,8 +74,17 @@ fn Colony.beat(edit self) {
     @looks[stall.to].jolt = 1
   }
 
-  for meal in @waves.last.meals { @looks[meal.chamber].eat(meal.flavor) }
+  for meal in copy @waves.last.meals { @nourish(meal) }
   if anatomy.is_ready_to_grow(@gut) { @grow() }
+}
+
+fn Colony.nourish(edit self, meal: Morsel) {
+  at = meal.chamber
+  @looks[at].eat(meal.flavor)
+  if plan[at].role != :bud { return }
+  meals_since_release = @gut.digested[at] % meals_per_medusa
+  @looks[at].ripeness = F32(meals_since_release) / (meals_per_medusa - 1)
+  if meals_since_release == 0 { @medusae.push(Medusa(@joints[at], meal)) }
 }
 
 fn Colony.grow(edit self) {

@@ -24,6 +24,9 @@ pub data Figure {
   curl: F32 = 0,
 }
 
+// How far a bell has contracted. It spends most of each cycle relaxed.
+pub fn stroke(angle: F32) -> F32 { smoothstep(-0.4, 1, sin(angle + sin(angle) * 0.5)) }
+
 pub fn Figure.quad(self) -> Quad {
   along = @heading * @size
   Quad { center: @at + along * 0.25, across: along * 1.05, down: along.perpendicular() * 0.65 }

@@ -11,8 +11,8 @@ pub table color_of(flavor: Flavor) -> Rgb {
 }
 
 // Each number is from 0 to 1, and three of them jump to 1 and die away: `stall` when the chamber's
-// own wave stalls, `jolt` when two waves meet at it, and `flash` at a meal. A body's `tint` turns to
-// the color of its last meal.
+// own wave stalls, `jolt` when two waves meet at it, and `flash` at a meal. A body's `tint` turns
+// to the color of its last meal.
 pub data Look {
   tension: F32 = 0,
   signal: F32 = 0,
@@ -21,6 +21,8 @@ pub data Look {
   jolt: F32 = 0,
   vigor: F32 = 1,
   flash: F32 = 0,
+  ripeness: F32 = 0,
+  swelling: F32 = 0,
   gape: F32 = 0,
   is_tempted: Bool = false,
   last_meal: Flavor = :copepod,
@@ -33,6 +35,7 @@ pub fn Look.follow(edit self, chamber: Chamber, seconds: F32) {
   @signal = mix(@signal, F32(chamber.signal) / starving, seconds * 1.5)
   @vigor = mix(@vigor, smoothstep(starving, 250, F32(chamber.body?.hunger else 0)), seconds * 3)
   @tint = @tint.mix(color_of(@last_meal), seconds * 4)
+  @swelling = mix(@swelling, @ripeness, seconds * 2)
   @gape = mix(@gape, if replace(edit @is_tempted, false) { 1 } else { 0 }, seconds * 6)
   @stall = max(@stall - seconds * 0.9, 0)
   @jolt = max(@jolt - seconds * 1.3, 0)

@@ -61,7 +61,7 @@ pub fn Plankton.step(edit self, edit colony: Colony, sea: Sea, seconds: F32) {
 fn Plankton.answer_lures(edit self, colony: Colony, seconds: F32) {
   food_per_mouth = F32(@prey.size + colony.gut.morsels.size) / F32(colony.tentacles.size)
   for tentacle in colony.tentacles {
-    enough = 2 + colony.looks[tentacle.mouth].signal * 6
+    enough = 0.5 + colony.looks[tentacle.mouth].signal * 7
     if food_per_mouth < enough and @chance() < seconds {
       @release(tentacle.point_at(12) + direction(@chance() * tau) * 15, :copepod)
     }

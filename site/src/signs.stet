@@ -10,7 +10,9 @@ pub fn mark(edit marks: Marks, colony: Colony) {
   for at, look in colony.looks {
     place = colony.joints[at].at
     if look.jolt > 0 { mark_stall(edit marks, place, look.jolt) }
-    if look.flash > 0 { marks.ring(place, 5 - look.flash * look.flash * 4, look.tint * look.flash.powi(3)) }
+    if look.flash > 0 {
+      marks.ring(place, 5 - look.flash * look.flash * 4, look.tint * look.flash.powi(3))
+    }
   }
 }
 

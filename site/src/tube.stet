@@ -82,7 +82,8 @@ pub fn wall_at(pixel: Fragment, field: Texture) -> Rgba {
 
   // This is 1 at the wall, and changes more evenly than the strength does.
   outward = ln(strength) / ln(wall)
-  cover = inside(outward - 1, pixel.width_of(_ => outward) * 0.8 + 1e-3) * smoothstep(0.01, 0.1, strength)
+  cover =
+    inside(outward - 1, pixel.width_of(_ => outward) * 0.8 + 1e-3) * smoothstep(0.01, 0.1, strength)
   rim = saturate(outward)
   (here.rgb() / strength).with_alpha(cover * (0.12 + rim * rim * rim * 0.9))
 }

@@ -123,3 +123,13 @@ test "the colony grows a chamber for every fourteen meals, and its new mouths fi
   expect world.colony.joints.size == 146
   expect world.colony.tentacles.map(tentacle => Int(tentacle.mouth)) == world.colony.members(:mouth)
 }
+
+test "a bud lets a medusa go at every second meal, and a feast brings many more of them" {
+  var fed = World(1600, 1000), alone = World(1600, 1000)
+  fed.press(1, vec2(0.5, 0.5), :firefly)
+  fed.run(38)
+  alone.run(38)
+  expect fed.colony.medusae.size
+    == fed.colony.members(:bud).sum(at => fed.colony.gut.digested[at] / 2)
+  expect fed.colony.medusae.size >= alone.colony.medusae.size + 3
+}
