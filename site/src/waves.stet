@@ -11,7 +11,10 @@ pub data Squeeze { from: Size, to: Size }
 // What happened in one beat.
 pub data Beat { squeezes: List<Squeeze> = [], stalls: List<Squeeze> = [], meals: List<Morsel> = [] }
 
-pub type Waves { pub readonly last: Beat = Beat {}, count: Size = 0 }
+type Outcome = squeeze | stall | give_way
+
+// `stalled` has the chambers whose food is waiting its turn after a stall, the earliest first.
+pub type Waves { pub readonly last: Beat = Beat {}, stalled: List<Size> = [], count: Size = 0 }
 
 pub fn Waves.new() -> Waves { Waves {} }
 
@@ -20,16 +23,23 @@ pub fn Waves.beat(edit self, edit gut: Gut) {
   var beat = Beat { meals: digest_all(edit gut) }
   attempts = @attempts(gut, beat.meals)
   for attempt in attempts {
-    if stall_length(attempt, attempts) is some(beats) {
-      gut.clench(attempt.from, beats)
-      beat.stalls.push(attempt)
-    } else {
-      gut.squeeze(attempt.from)
-      gut.clench(attempt.from, squeeze_beats)
-      beat.squeezes.push(attempt)
+    match outcome_of(attempt, attempts, @stalled) {
+      :squeeze => {
+        gut.squeeze(attempt.from)
+        gut.clench(attempt.from, squeeze_beats)
+        beat.squeezes.push(attempt)
+      }
+      :stall => {
+        gut.clench(attempt.from, stall_beats)
+        beat.stalls.push(attempt)
+      }
+      :give_way => continue
     }
   }
 
+  // A wave that stalls with nothing in it dies out.
+  @stalled.extend(beat.stalls.map(stall => stall.from))
+  @stalled.retain(at => gut.load(at) > 0 and not beat.squeezes.any(squeeze => squeeze.from == at))
   @last = beat
   @count += 1
 }
@@ -63,9 +73,10 @@ fn Waves.is_due(self, gut: Gut, at: Size) -> Bool {
 }
 
 // Waves that squeeze toward one chamber from different sides meet head-on, and all of them stall.
-// Each recovers at a different time, or they would meet again forever.
-fn stall_length(attempt: Squeeze, attempts: [Squeeze]) -> Size? {
-  rivals = attempts.filter(other => other.to == attempt.to and other.from != attempt.from)
-  if rivals.is_empty() { return none }
-  stall_beats + squeeze_beats * rivals.count(rival => rival.from < attempt.from)
+// They then go in the order that they stalled, or a busy side could hold the other up forever.
+fn outcome_of(attempt: Squeeze, attempts: [Squeeze], stalled: [Size]) -> Outcome {
+  meeting = attempts.filter(other => other.to == attempt.to)
+  if meeting.size == 1 { return :squeeze }
+  first = stalled.first_where(from => meeting.any(other => other.from == from)) else return :stall
+  if first == attempt.from { :squeeze } else { :give_way }
 }

@@ -53,6 +53,23 @@ test "waves that meet head-on stall, and then take turns" {
   expect gut.digested[5] == 2
 }
 
+test "a busy mouth can't keep another's food stalled forever" {
+  (busy, other) = each((0, 4), (4, 0))
+  var gut = two_mouths(), waves = Waves(), end = 2
+  for _ in 0..20 {
+    end = gut.sprout(end)
+    _ = gut.sprout(end, body: Body { role: :bell, hunger: 1000 })
+  }
+
+  _ = gut.swallow(other, :firefly)
+  for _ in 0..30 {
+    _ = gut.swallow(busy, :krill)
+    waves.beat(edit gut)
+  }
+
+  expect not gut.morsels.any(morsel => morsel.flavor == :firefly and morsel.chamber <= 4)
+}
+
 fn mouths(gut: Gut) -> List<Int> {
   List.filled_by(gut.chambers.size, at => at).filter(at => plan[at].role == :mouth)
 }
