@@ -22,6 +22,9 @@ const first_groups = 5
 const most_groups = 8
 const meals_per_chamber = 14
 
+// A place on the stem that has all the big bells on one side, and all the mouths on the other.
+pub const neck_rank = big_bells + neck_length
+
 const group: List<Branch?> = [
   Branch { role: :shield, side: :above },
   Branch { role: :mouth, side: :below, length: 3 },

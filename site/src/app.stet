@@ -3,18 +3,29 @@ import browser
 import gpu
 import graphics
 import shading { Vec2, vec2 }
+import widgets/shortcuts { Command, Listener }
 import ./gut { Flavor }
 import ./picture
+import ./placard { Placard }
+import ./report { Report }
 import ./sea
 import ./world { World, step_seconds }
 
 // A hidden tab gets no frames, and the world doesn't try to catch up on more than this.
 const longest_frame_seconds = 0.25
 
+type Shortcut = feed | pinch
+
+const commands: List<Command<Shortcut>> = [
+  Command { id: Shortcut.feed, label: "Feed a mouth", keys: "f" },
+  Command { id: Shortcut.pinch, label: "Pinch the neck, or let go", keys: "p" },
+]
+
 var screen: HTMLCanvasElement? = none
 var has_gpu: Bool? = none
 var tank: World? = none
 var food = Flavor.krill
+var listener = Listener()
 
 // A browser may take its GPU away, as after a long sleep, and then have none for a while.
 task find_gpu {
@@ -52,7 +63,7 @@ task play {
   }
 }
 
-// A finger or a key that's let go in another window is never reported.
+// A button that's let go in another window is never reported.
 task let_go {
   loop {
     await Window.wait_for(["blur"])
@@ -76,8 +87,19 @@ fn lift(finger: Int) {
   if edit @tank is some(world) { world.lift(finger) }
 }
 
+fn press_key(event: KeyEvent) {
+  shortcut = @listener.press(event, commands) else return
+  if event.repeat { return }
+  if edit @tank is some(world) {
+    match shortcut {
+      :feed => world.feed_next_mouth(@food)
+      :pinch => world.toggle_neck_pinch()
+    }
+  }
+}
+
 view Page() {
-  <main>
+  <main class="dark" on.keydown={press_key(event)}>
     <canvas
       role="img"
       aria-label="A siphonophore, a long chain of glassy bodies, swimming in dark water."
@@ -88,6 +110,9 @@ view Page() {
       on.pointercancel={lift(event.id)}
       on.contextmenu={event.prevent_default()}
     ></canvas>
+    if @tank is some(world) {
+      <Placard report={Report(world.colony)} food={edit @food}/>
+    }
     if @has_gpu == false { <p role="alert">"This page needs a browser with WebGPU."</p> }
   </main>
 }

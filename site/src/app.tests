@@ -1,6 +1,6 @@
 import math { tau }
 import shading { direction, vec2 }
-import test_tabs { TestColor, css, open_tab }
+import test_tabs { TestColor, css, open_tab, wait }
 import ./gut { Flavor }
 import ./look { color_of }
 import ./visit { Visit }
@@ -51,7 +51,7 @@ test "each kind of body is drawn on its chamber, in its own colors" {
   expect max(lamp.r, lamp.g) > 200
   bud = colony.members(:bud)[3]
   egg = visit.color_beyond(bud, 2 + colony.looks[bud].swelling * 0.8)
-  expect egg.r > 150 and egg.b > 110
+  expect glows(egg, colony.looks[bud].last_meal) and egg.b > 110
   expect visit.color(colony.tentacles[4].points[2]).r > 70
 }
 
@@ -144,4 +144,48 @@ test "a medusa swims off, in the color of its food" {
   })
 
   expect (stripes.max() else 0) > (stripes.min() else 0) + 40
+}
+
+test "the tally counts what's been swallowed, what's in the gut and what's been digested" {
+  set_time_limit(120s)
+  var visit = Visit()
+  visit.watch(8)
+  gut = visit.twin.colony.gut
+  (in_gut, digested) = (gut.morsels.size, gut.digested.sum())
+  expect 0 < in_gut < digested
+  expect visit.tab.texts(css("dt")) == ["swallowed", "in the gut", "digested"]
+  expect visit.tab.texts(css("dd")) == ["{in_gut + digested}", "{in_gut}", "{digested}"]
+}
+
+test "the keys drop the chosen food, and pinch and let go" {
+  set_time_limit(120s)
+  var visit = Visit()
+  visit.tab.click("Sea fireflies")
+  expect visit.tab.texts(css("[aria-pressed=true]")) == ["Sea fireflies"]
+  visit.tab.press("f")
+  visit.twin.feed_next_mouth(:firefly)
+  visit.next_frame()
+  bait = visit.twin.colony.tentacles[1].point_at(6)
+  dropped = visit.twin.plankton.prey.filter(
+    prey => prey.flavor == :firefly and (prey.at - bait).length() < 3
+  )
+  expect glows(visit.color(dropped[0].at), :firefly)
+
+  visit.tab.press("p")
+  visit.next_frame()
+  expect visit.tab.is_visible("Pinched shut. No food gets past your finger until you let go.")
+  visit.tab.press("p")
+  visit.next_frame()
+  expect visit.tab.is_visible("Tap the water to drop food. Hold the stem to pinch it shut.")
+}
+
+test "the colony outlives a lost GPU" {
+  set_time_limit(120s)
+  var visit = Visit()
+  visit.watch(20)
+  visit.tab.set_gpu_drawing(false)
+  visit.tab.lose_gpu(missing_for: 1s)
+  wait(5s)
+  digested = visit.tab.texts(css("dd"))[2].to_int() else 0
+  expect digested > visit.twin.colony.gut.digested.sum()
 }

@@ -35,6 +35,8 @@ pub fn Fingers.move(edit self, id: Int, at: Vec2) {
 
 pub fn Fingers.lift(edit self, id: Int) { _ = @down.swap_remove(id) }
 
+pub fn Fingers.is_down(self, id: Int) -> Bool { @down.has(id) }
+
 pub fn Fingers.pinches(self) -> List<Pinch> {
   @down.values().filter_map(finger => {
     :pinch(chamber) = finger.doing else return none

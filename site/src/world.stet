@@ -1,5 +1,6 @@
 // Everything in the tank. It's all kept on the CPU, so the colony outlives a lost GPU.
 import shading { Vec2, saturate, vec2 }
+import ./anatomy { neck_rank }
 import ./colony { Colony }
 import ./fingers { Fingers }
 import ./gut { Flavor }
@@ -11,6 +12,10 @@ pub const step_seconds = 1.0 / 60.0
 // The colony lives this long before it's first seen, so that a meal is already on its way.
 const head_start_seconds = 10.0
 
+// The keyboard acts as two more fingers, whose ids no browser gives to a pointer.
+const feeding_key = -2
+const pinching_key = -3
+
 pub type World {
   pub readonly colony: Colony,
   pub readonly plankton: Plankton = Plankton(),
@@ -18,6 +23,7 @@ pub type World {
   width: Int,
   height: Int,
   seconds: F64 = 0.0,
+  next_mouth: Size = 0,
 }
 
 // The size is the picture's, in pixels.
@@ -61,3 +67,18 @@ pub fn World.drag(edit self, finger: Int, uv: Vec2) {
 pub fn World.lift(edit self, finger: Int) { @fingers.lift(finger) }
 
 pub fn World.lift_all(edit self) { @fingers = Fingers() }
+
+pub fn World.feed_next_mouth(edit self, flavor: Flavor) {
+  @next_mouth = (@next_mouth + 1) % @colony.tentacles.size
+  @fingers.sprinkle(feeding_key, @colony.tentacles[@next_mouth].point_at(6), flavor, edit @plankton)
+  @fingers.lift(feeding_key)
+}
+
+pub fn World.toggle_neck_pinch(edit self) {
+  neck = @colony.stem_chambers()[neck_rank]
+  if @fingers.is_down(pinching_key) {
+    @fingers.lift(pinching_key)
+  } else {
+    @fingers.pinch(pinching_key, @colony.joints[neck].at, neck)
+  }
+}

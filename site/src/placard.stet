@@ -1,0 +1,37 @@
+// The words and buttons that lie over the tank.
+import widgets/shortcuts { KeyCaps }
+import ./gut { Flavor }
+import ./report { Report }
+
+table name_of(flavor: Flavor) -> Str {
+  :copepod => "Copepods"
+  :krill   => "Krill"
+  :firefly => "Sea fireflies"
+}
+
+pub view Placard(report: Report, edit food: Flavor) {
+  <header>
+    <hgroup>
+      <h1>"One Long Stomach"</h1>
+      <p>"A siphonophore is many bodies that share one gut."</p>
+    </hgroup>
+    <dl class="tally">
+      <div><dt>"swallowed"</dt><dd>{report.swallowed.with_commas()}</dd></div>
+      <div><dt>"in the gut"</dt><dd>{report.in_gut.with_commas()}</dd></div>
+      <div><dt>"digested"</dt><dd>{report.digested.with_commas()}</dd></div>
+    </dl>
+  </header>
+  <footer>
+    <div>
+      <p role="status">{report.mood.words}</p>
+      <p class="keys"><KeyCaps keys="f"/>" feeds, and "<KeyCaps keys="p"/>" pinches or lets go."</p>
+    </div>
+    <div class="segmented" role="group" aria-label="Food">
+      for flavor in Flavor.all {
+        <button class="food-{flavor.name}" aria-pressed={@food == flavor} on.click={@food = flavor}>
+          {name_of(flavor)}
+        </button>
+      }
+    </div>
+  </footer>
+}

@@ -1,0 +1,28 @@
+// What the placard says about the colony.
+import ./colony { Colony }
+
+pub table Mood | words: Str {
+  content      | "Tap the water to drop food. Hold the stem to pinch it shut."
+  pinched      | "Pinched shut. No food gets past your finger until you let go."
+  hungry       | "Its bells have faded. Tap the water by a red mouth to feed it."
+  stuffed      | "Plenty for all. Spare food ripens the buds into tiny jellyfish."
+}
+
+pub data Report { swallowed: Int, in_gut: Int, digested: Int, mood: Mood }
+
+pub fn Report.new(colony: Colony) -> Report {
+  gut = colony.gut
+  Report {
+    swallowed: gut.swallowed,
+    in_gut: gut.morsels.size,
+    digested: gut.digested.sum(),
+    mood: mood_of(colony),
+  }
+}
+
+fn mood_of(colony: Colony) -> Mood {
+  gut = colony.gut
+  if gut.chambers.any(chamber => chamber.is_pinched) { return :pinched }
+  if gut.morsels.size > gut.chambers.size * 2 / 3 { return :stuffed }
+  if colony.bell_vigor() < 0.5 { :hungry } else { :content }
+}
