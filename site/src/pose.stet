@@ -1,5 +1,5 @@
 // Where each chamber is, given the line of the stem.
-import shading { Vec2, clamp, direction, mix, random, sin, vec2 }
+import shading { Vec2, direction, mix, random, sin, vec2 }
 import ./anatomy { Side, plan }
 import ./body { Role }
 import ./sea { Sea }
@@ -32,7 +32,8 @@ pub fn follow(edit joints: [Joint], stem: [Vec2], sea: Sea, seconds: F32) {
         (length, angle) = spread_of(role)
         var turn = sin(sea.time * 0.9 - F32(at) * 0.21) * 0.09
         if plan[parent].place is :stem(_) {
-          joint.lean = mix(joint.lean, lean_toward(side, joints[parent].heading), min(seconds, 1))
+          wanted = joint.wanted_lean(side, joints[parent].heading)
+          joint.lean = mix(joint.lean, wanted, min(seconds * 0.6, 1))
           turn += joint.lean * (angle + random(at) * 0.15)
         }
 
@@ -58,12 +59,14 @@ fn Joint.branch_from(edit self, parent: Joint, turn: F32, length: F32) {
   @at = parent.at + @heading * (length * @growth)
 }
 
-fn lean_toward(side: Side, stem_heading: Vec2) -> F32 {
-  downward: F32 = if stem_heading.x > 0 { 1 } else { -1 }
-  match side {
-    :left => 1
-    :right => -1
-    :below => downward
-    :above => -downward
+// A branch favors the side that it's already on, so that it doesn't flap on an upright stem.
+fn Joint.wanted_lean(self, side: Side, stem_heading: Vec2) -> F32 {
+  is_left = match side {
+    :left => true
+    :right => false
+    :below => @lean * 0.55 + stem_heading.x > 0
+    :above => @lean * 0.55 - stem_heading.x > 0
   }
+
+  if is_left { 1 } else { -1 }
 }

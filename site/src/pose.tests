@@ -8,3 +8,11 @@ test "mouths hang below the stem and shields float above it, whichever way it ru
     if plan[at].place is :stem(rank) { expect joint.at == step * F32(rank) }
   }
 }
+
+test "branches keep their sides while an upright stem sways" {
+  var joints = List.filled(plan.size, Joint {})
+  follow(edit joints, List.filled_by(64, rank => vec2(1, 3) * F32(rank)), Sea(160, 100, 0.0), 10)
+  before = joints.map(joint => joint.lean)
+  follow(edit joints, List.filled_by(64, rank => vec2(-1, 3) * F32(rank)), Sea(160, 100, 0.0), 10)
+  expect joints.map(joint => joint.lean) == before
+}
