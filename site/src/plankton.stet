@@ -2,7 +2,7 @@
 // reeled in to the mouth.
 import math { tau }
 import random { Rng }
-import shading { Vec2, direction, sin, smoothstep }
+import shading { Vec2, direction, sin, smoothstep, vec2 }
 import ./colony { Colony }
 import ./gut { Flavor }
 import ./look { color_of }
@@ -11,6 +11,7 @@ import ./sea { Sea }
 import ./tentacle { Tentacle }
 
 const most_prey = 200
+const shoal_size = 24
 const life_seconds = 40
 const sticking_distance = 2
 const links_reeled_per_second = 8
@@ -41,6 +42,16 @@ pub fn Plankton.release(edit self, at: Vec2, flavor: Flavor) {
   velocity = direction(@chance() * tau) * (3 + @chance() * 7)
   phase = @chance() * tau
   @prey.push(Prey { at, flavor, velocity, phase })
+}
+
+// A shoal swims in from just beyond the left or the right of the window.
+pub fn Plankton.send_shoal(edit self, sea: Sea) {
+  flavor: Flavor = if @chance() < 0.5 { :krill } else { :firefly }
+  side: F32 = if @chance() < 0.5 { -1 } else { 1 }
+  for _ in 0..shoal_size {
+    at = vec2(side * (sea.size.x * 0.5 + 2 + @chance() * 30), (@chance() - 0.5) * sea.size.y)
+    @release(at, flavor)
+  }
 }
 
 fn Plankton.chance(edit self) -> F32 { F32(@rng.float()) }

@@ -12,6 +12,9 @@ pub const step_seconds = 1.0 / 60.0
 // The colony lives this long before it's first seen, so that a meal is already on its way.
 const head_start_seconds = 10.0
 
+// With nobody at the glass, a shoal comes by this often.
+const steps_between_shoals = 40 * 60
+
 // The keyboard acts as two more fingers, whose ids no browser gives to a pointer.
 const feeding_key = -2
 const pinching_key = -3
@@ -23,6 +26,7 @@ pub type World {
   width: Int,
   height: Int,
   seconds: F64 = 0.0,
+  idle_steps: Size = 0,
   next_mouth: Size = 0,
 }
 
@@ -45,6 +49,9 @@ pub fn World.sea(self) -> Sea { Sea(@width, @height, @seconds) }
 pub fn World.step(edit self) {
   @seconds += step_seconds
   (sea, seconds) = (@sea(), F32(step_seconds))
+  @idle_steps += 1
+  if @idle_steps % steps_between_shoals == 0 { @plankton.send_shoal(sea) }
+
   @fingers.step(edit @plankton, seconds)
   @plankton.step(edit @colony, sea, seconds)
   @colony.step(@fingers.pinches(), sea, seconds)
@@ -52,6 +59,7 @@ pub fn World.step(edit self) {
 
 // `uv` runs from (0, 0) to (1, 1) across the window.
 pub fn World.press(edit self, finger: Int, uv: Vec2, flavor: Flavor) {
+  @idle_steps = 0
   at = @sea().from_window(uv)
   match @colony.chamber_under(at) {
     some(chamber) => @fingers.pinch(finger, at, chamber)
@@ -69,6 +77,7 @@ pub fn World.lift(edit self, finger: Int) { @fingers.lift(finger) }
 pub fn World.lift_all(edit self) { @fingers = Fingers() }
 
 pub fn World.feed_next_mouth(edit self, flavor: Flavor) {
+  @idle_steps = 0
   @next_mouth = (@next_mouth + 1) % @colony.tentacles.size
   @fingers.sprinkle(feeding_key, @colony.tentacles[@next_mouth].point_at(6), flavor, edit @plankton)
   @fingers.lift(feeding_key)

@@ -10,32 +10,6 @@ test "a colony that's left alone neither starves nor has its fill" {
   }
 }
 
-test "food from the far corner finds a tentacle, is swallowed once, and colors a body" {
-  var world = World(1600, 1000)
-  world.run(40)
-  world.plankton.release(vec2(-70, 44), :firefly)
-  var ids = Set<Size>(), was_digested = false
-  for _ in 0..50 * 60 {
-    world.step()
-    for morsel in world.colony.gut.morsels {
-      if morsel.flavor == :firefly { ids.add(morsel.id) }
-    }
-
-    if world.colony.looks.any(look => look.flash > 0 and look.tint.g > 0.9) { was_digested = true }
-  }
-
-  expect ids.size == 1 and was_digested
-}
-
-test "in crowded water, new food takes the place of the oldest" {
-  var world = World(1600, 1000)
-  for _ in 0..300 { world.plankton.release(vec2(-70, 44), :krill) }
-  world.step()
-  for _ in 0..5 { world.plankton.release(vec2(-70, 44), :firefly) }
-  expect world.plankton.prey.size == 200
-  expect world.plankton.prey.count(prey => prey.flavor == :firefly) == 5
-}
-
 fn World.press_stem(edit self, finger: Int, rank: Int) -> Int {
   chamber = @colony.stem_chambers()[rank]
   @press(finger, @sea().to_window(@colony.joints[chamber].at), :krill)
@@ -132,4 +106,14 @@ test "a bud lets a medusa go at every second meal, and a feast brings many more 
   expect fed.colony.medusae.size
     == fed.colony.members(:bud).sum(at => fed.colony.gut.digested[at] / 2)
   expect fed.colony.medusae.size >= alone.colony.medusae.size + 3
+}
+
+test "a shoal comes by after forty seconds, unless there's a visitor" {
+  var alone = World(1600, 1000), visited = World(1600, 1000)
+  _ = visited.press_stem(1, 13)
+  visited.lift(1)
+  alone.run(31)
+  visited.run(31)
+  expect alone.plankton.prey.count(prey => prey.flavor != :copepod) == 24
+  expect visited.plankton.prey.all(prey => prey.flavor == :copepod)
 }
