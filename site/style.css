@@ -31,9 +31,25 @@ main > header, main > footer {
 main > header { top: 0; align-items: start; }
 main > footer { bottom: 0; align-items: end; }
 
-h1 { margin: 0; font: italic 400 1.7rem/1.2 Georgia, "Iowan Old Style", serif; }
+h1 { margin: 0; font: italic 400 1.7rem/1.2 Georgia, "Iowan Old Style", serif; letter-spacing: 0; }
 hgroup p, .keys, .tally dt { color: var(--faint); font-size: 0.8rem; }
 [role="status"] { font-size: 1.05rem; }
+
+.tag {
+  position: fixed;
+  display: grid;
+  translate: -50% -50%;
+  padding: 0.35rem 0.8rem;
+  border: 1px solid #8fb0cf55;
+  border-radius: 0.6rem;
+  background: #051028;
+  font-size: 0.85rem;
+  line-height: 1.35;
+  white-space: nowrap;
+  pointer-events: none;
+}
+
+.tag span { color: var(--faint); }
 
 /* The tally reads as a sum: swallowed = in the gut + digested. */
 .tally { display: flex; gap: 1.8rem; margin: 0; }
@@ -56,4 +72,5 @@ hgroup p, .keys, .tally dt { color: var(--faint); font-size: 0.8rem; }
 
 @media (max-width: 40rem) {
   main > header, main > footer { flex-direction: column; align-items: center; text-align: center; }
+  [role="status"] { font-size: 0.95rem; text-wrap: balance; }
 }

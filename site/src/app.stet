@@ -6,7 +6,7 @@ import shading { Vec2, vec2 }
 import widgets/shortcuts { Command, Listener }
 import ./gut { Flavor }
 import ./picture
-import ./placard { Placard }
+import ./placard { Label, Placard }
 import ./report { Report }
 import ./sea
 import ./world { World, step_seconds }
@@ -111,6 +111,7 @@ view Page() {
       on.contextmenu={event.prevent_default()}
     ></canvas>
     if @tank is some(world) {
+      if world.tag() is some(tag) { <Label tag={tag} uv={world.sea().to_window(tag.at)}/> }
       <Placard report={Report(world.colony)} food={edit @food}/>
     }
     if @has_gpu == false { <p role="alert">"This page needs a browser with WebGPU."</p> }

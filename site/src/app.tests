@@ -189,3 +189,16 @@ test "the colony outlives a lost GPU" {
   digested = visit.tab.texts(css("dd"))[2].to_int() else 0
   expect digested > visit.twin.colony.gut.digested.sum()
 }
+
+test "a label names a mouth, and then a bell, and all the words fit on a phone" {
+  set_time_limit(120s)
+  var visit = Visit()
+  expect visit.tab.texts(css(".tag *")) == ["Mouth", "It eats for everyone."]
+  visit.tab.resize(390, 800)
+  visit.watch(15)
+  expect visit.tab.texts(css(".tag strong")) == ["Swimming bell"]
+  for part in ["h1", ".tally", ".tag", ".segmented"] {
+    box = visit.tab.bounding_box(css(part))
+    expect box.x >= 0.0 and box.x + box.width <= 390.0
+  }
+}

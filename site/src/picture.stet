@@ -57,5 +57,6 @@ fn marks_of(world: World) -> Marks {
   signs.mark(edit marks, colony)
   world.plankton.mark(edit marks)
   world.fingers.mark(edit marks, colony)
+  if world.tag() is some(tag) { tag.mark(edit marks) }
   marks
 }

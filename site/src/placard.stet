@@ -1,7 +1,9 @@
 // The words and buttons that lie over the tank.
+import shading { Vec2 }
 import widgets/shortcuts { KeyCaps }
 import ./gut { Flavor }
 import ./report { Report }
+import ./tour { Tag }
 
 table name_of(flavor: Flavor) -> Str {
   :copepod => "Copepods"
@@ -34,4 +36,17 @@ pub view Placard(report: Report, edit food: Flavor) {
       }
     </div>
   </footer>
+}
+
+// `uv` runs from (0, 0) to (1, 1) across the window.
+pub view Label(tag: Tag, uv: Vec2) {
+  <p
+    class="tag"
+    style.left="{F64(uv.x) * 100.0}%"
+    style.top="{F64(uv.y) * 100.0}%"
+    style.opacity="{F64(tag.opacity)}"
+  >
+    <strong>{tag.stop.name}</strong>
+    <span>{tag.stop.job}</span>
+  </p>
 }

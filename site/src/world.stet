@@ -6,6 +6,7 @@ import ./fingers { Fingers }
 import ./gut { Flavor }
 import ./plankton { Plankton }
 import ./sea { Sea }
+import ./tour { Tag }
 
 pub const step_seconds = 1.0 / 60.0
 
@@ -45,6 +46,8 @@ pub fn World.new(width: Int, height: Int) -> World {
 pub fn World.resize(edit self, width: Int, height: Int) { (@width, @height) = (width, height) }
 
 pub fn World.sea(self) -> Sea { Sea(@width, @height, @seconds) }
+
+pub fn World.tag(self) -> Tag? { tour.tag_at(@colony, @seconds - head_start_seconds) }
 
 pub fn World.step(edit self) {
   @seconds += step_seconds
