@@ -61,8 +61,8 @@ pub fn Medusa.mark(self, edit marks: Marks) {
     aside = F32(thread) / (threads - 1) - 0.5
     points = List.filled_by(thread_links + 1, link => {
       along = F32(link) / thread_links
-      sway = sin(@age * 2 - along * 5 + aside * 4) * along * 0.13
-      spread = aside * (0.8 - @stroke(along) * 0.3) + sway
+      sway = sin(@age * 2 - along * 5 + aside * 9) * along * 0.2
+      spread = aside * (0.8 + along * 0.5 - @stroke(along) * 0.3) + sway
       @at + behind * (1 + along * 1.9) + behind.perpendicular() * spread
     })
 

@@ -67,7 +67,8 @@ fn Stem.resting_points(self, sea: Sea, length: Size) -> List<Vec2> {
 // blunt oval that winds along its longer sides, and it's never very thin, since the stem would
 // kink.
 fn course(sea: Sea, angle: F32) -> Vec2 {
-  room = vec2(sea.size.x * 0.5 - 16, sea.size.y * 0.26).max(vec2(20, 20))
+  room =
+    vec2(sea.size.x * 0.5 - 16, max(sea.size.y * 0.26, sea.size.y * 0.5 - 33)).max(vec2(20, 20))
   reach = room.min(vec2(room.y, room.x) * 2.8)
   oval = direction(angle).map(x => x * (1.14 - 0.14 * x * x)) * reach
   bend = vec2(sin(oval.y * 0.07 + angle * 0.3), sin(oval.x * 0.075 + angle * 0.4 + 1))

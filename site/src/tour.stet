@@ -1,5 +1,6 @@
 // A label that visits each kind of body in turn, and says what it's for.
 import shading { Vec2, rgb, smoothstep }
+import ./anatomy { plan }
 import ./body { Role }
 import ./colony { Colony }
 import ./marks { Marks }
@@ -26,9 +27,10 @@ pub fn tag_at(colony: Colony, seconds: F64) -> Tag? {
   age = F32(seconds - F64(number) * seconds_per_stop)
   if age > seconds_shown { return none }
 
-  // Only the first five of a kind are visited, so that growth can't change the subject.
+  // Only the first five of a kind are visited, so that growth can't change the subject. The big
+  // bells are left out, since a label would cover their neighbors.
   stop = stops[number % stops.size]
-  members = colony.members(stop.role)
+  members = colony.members(stop.role).filter(at => plan[at].place is not :branch(_, :left | :right))
   joint = colony.joints[members[(number / stops.size + 3) % min(members.size, 5)]]
   subject = joint.at + joint.heading * (if stop.role == :float { -3 } else { 3 })
 
