@@ -34,11 +34,20 @@ pub fn Gut.new() -> Gut { Gut {} }
 
 pub fn Gut.load(self, at: Size) -> Int { count_in(@morsels, at) }
 
-pub fn Gut.is_open(self, at: Size) -> Bool { not @chambers[at].is_shut() and @load(at) < capacity }
+pub fn Gut.is_open(self, at: Size) -> Bool {
+  require at < @chambers.size
+  claim result
+    == (not @chambers[at].is_pinched
+      and @chambers[at].clenched_for == 0
+      and @morsels.count(morsel => morsel.chamber == at) < 3)
+
+  not @chambers[at].is_shut() and @load(at) < capacity
+}
 
 // Adds an empty chamber, and returns its number. Only the first has no parent.
 pub fn Gut.sprout(edit self, parent: Size?, body: Body? = none) -> Size {
   require if parent is some(at) { at < @chambers.size } else { @chambers.is_empty() }
+  claim @morsels == old @morsels and @digested == old @digested + [0]
 
   @chambers.push(Chamber { parent, body })
   @digested.push(0)
@@ -47,13 +56,22 @@ pub fn Gut.sprout(edit self, parent: Size?, body: Body? = none) -> Size {
 
 // Pinches these chambers shut, and lets go of all the others.
 pub fn Gut.pinch(edit self, held: [Size]) {
+  claim identical(self, Gut { ..old self, chambers: @chambers })
+  claim every at in 0..@chambers.size { @chambers[at].is_pinched == held.has(at) }
+
   for at, edit chamber in @chambers { chamber.is_pinched = held.has(at) }
 }
 
-pub fn Gut.clench(edit self, at: Size, beats: Size) { @chambers[at].clenched_for = beats }
+pub fn Gut.clench(edit self, at: Size, beats: Size) {
+  claim identical(self, Gut { ..old self, chambers: @chambers })
+
+  @chambers[at].clenched_for = beats
+}
 
 // Lets one beat go by, in which muscles relax, and bodies get hungrier and call for food.
 pub fn Gut.pass_time(edit self) {
+  claim identical(self, Gut { ..old self, chambers: @chambers })
+
   for edit chamber in @chambers {
     chamber.clenched_for = max(chamber.clenched_for - 1, 0)
     if edit chamber.body is some(body) { body.work() }
@@ -91,6 +109,11 @@ pub fn Gut.aim(self, from: Size) -> Size? {
       and every other in 0..@chambers.size {
         if are_neighbors(@chambers, from, other) { @chambers[other].signal <= @chambers[to].signal }
       }
+  }
+
+  // It holds back only if it's shut, or no side is hungrier, or a hungriest side isn't open.
+  claim if result is none and not @chambers[from].is_shut() {
+    if canal.hungrier_side(@chambers, from) is some(side) { not @is_open(side) }
   }
 
   if @chambers[from].is_shut() { return none }
