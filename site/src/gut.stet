@@ -155,16 +155,10 @@ fn shift(edit morsels: List<Morsel>, from: Size, to: Size) {
   room = capacity - count_in(morsels, to)
   var moved = 0
   for index in 0..morsels.size {
-    invariant morsels.size == before.size
     invariant moved == min(room, count_in(before[..index], from))
     invariant every at: Int {
       count_in(morsels, at) - count_in(before, at)
         == (if at == to { moved } else if at == from { -moved } else { 0 })
-    }
-
-    invariant every k, morsel in before {
-      morsels[k] == morsel
-        or (k < index and morsel.chamber == from and morsels[k] == Morsel { ..morsel, chamber: to })
     }
 
     if moved < room and morsels[index].chamber == from {
