@@ -4,6 +4,8 @@ import test_tabs { TestColor, css, open_tab, wait }
 import ./gut { Flavor }
 import ./look { color_of }
 import ./visit { Visit }
+import ./colony { Colony }
+import ./medusa { Medusa }
 
 with test_tabs
 
@@ -127,23 +129,47 @@ test "an arrowhead points to the hungrier side, and red rays mark a stall" {
   expect ray.r > 180 and ray.r > ray.g + 40
 }
 
-test "a medusa swims off, in the color of its food" {
+// A grown medusa that's in the window, and well clear of the colony.
+fn free_medusa(colony: Colony) -> Medusa? {
+  colony.medusae.first_where(medusa => {
+    is_in_window = (medusa.at / vec2(62, 36)).max_abs_component() < 1
+    is_in_window and colony.joints.all(joint => (joint.at - medusa.at).length() > 16)
+  })
+}
+
+test "a medusa swims off in the color of its food, trailing its threads" {
   set_time_limit(240s)
   var visit = Visit()
-  visit.press(vec2(0, 0))
-  visit.watch_until(colony => colony.medusae.any(medusa => medusa.figure().size > 3.9))
-  medusa = visit.twin.colony.medusae[0].figure()
-  flavor = Flavor.all.first_where(flavor => color_of(flavor) == medusa.look.tint)
+  visit.watch_until(colony => free_medusa(colony) is not none)
+  medusa = free_medusa(visit.twin.colony) else panic("it has left")
+  bell = medusa.figure()
+  flavor = Flavor.all.first_where(flavor => color_of(flavor) == bell.look.tint)
     else panic("it has no food's color")
-  expect glows(visit.color(medusa.at + medusa.heading * 1.8), flavor)
+  expect glows(visit.color(bell.at + bell.heading * 1.8), flavor)
+  for thread in [0, 2, 5] {
+    color = visit.color(medusa.thread_points(thread)[2])
+    expect max(color.r, color.g) > 70
+  }
+}
 
-  // Its threads make stripes behind the rim.
-  stripes = List.filled_by(5, k => {
-    color = visit.color(medusa.at + vec2(5.5, F32(k) * 0.13).rotate(medusa.heading))
-    color.r + color.g
-  })
+// Whether there's no food within a few chambers of this one.
+fn is_clear(colony: Colony, at: Int) -> Bool {
+  colony.gut.morsels.all(morsel => (morsel.chamber - at).abs() > 2)
+}
 
-  expect (stripes.max() else 0) > (stripes.min() else 0) + 40
+test "a chamber narrows as a wave goes through it" {
+  set_time_limit(240s)
+  var visit = Visit()
+  neck = visit.twin.colony.stem_chambers()[13]
+  visit.watch_until(
+    colony => is_clear(colony, neck)
+      and colony.looks[neck..neck + 3].all(look => look.tension < 0.05)
+  )
+  relaxed = visit.color_beside(neck, 1)
+  visit.watch_until(
+    colony => is_clear(colony, neck) and colony.gut.chambers[neck].clenched_for == 2
+  )
+  expect visit.color_beside(neck, 1).b < relaxed.b - 40
 }
 
 test "the tally counts what's been swallowed, what's in the gut and what's been digested" {
@@ -194,6 +220,10 @@ test "a label names a mouth, and then a bell, and all the words fit on a phone" 
   set_time_limit(120s)
   var visit = Visit()
   expect visit.tab.texts(css(".tag *")) == ["Mouth", "It eats for everyone."]
+  label = visit.tab.bounding_box(css(".tag"))
+  (x, y) = visit.on_screen(visit.twin.tag()?.at else panic("there's no label"))
+  expect (label.x + label.width / 2.0 - x).hypot(label.y + label.height / 2.0 - y) < 2.0
+
   visit.tab.resize(390, 800)
   visit.watch(15)
   expect visit.tab.texts(css(".tag strong")) == ["Swimming bell"]

@@ -54,21 +54,24 @@ pub fn Medusa.figure(self) -> Figure {
   }
 }
 
-// Its threads hang from the rim, and each stroke runs down them as a ripple.
 pub fn Medusa.mark(self, edit marks: Marks) {
-  behind = -@heading() * @size()
   for thread in 0..threads {
-    aside = F32(thread) / (threads - 1) - 0.5
-    points = List.filled_by(thread_links + 1, link => {
-      along = F32(link) / thread_links
-      sway = sin(@age * 2 - along * 5 + aside * 9) * along * 0.2
-      spread = aside * (0.8 + along * 0.5 - @stroke(along) * 0.3) + sway
-      @at + behind * (1 + along * 1.9) + behind.perpendicular() * spread
-    })
-
+    points = @thread_points(thread)
     for link in 0..thread_links {
       light = (1 - F32(link) / thread_links) * @presence() * 0.8
       marks.thread(points[link], points[link + 1], 0.045, @look.tint * light)
     }
   }
+}
+
+// Its threads hang from the rim, and each stroke runs down them as a ripple.
+pub fn Medusa.thread_points(self, thread: Int) -> List<Vec2> {
+  behind = -@heading() * @size()
+  aside = F32(thread) / (threads - 1) - 0.5
+  List.filled_by(thread_links + 1, link => {
+    along = F32(link) / thread_links
+    sway = sin(@age * 2 - along * 5 + aside * 9) * along * 0.2
+    spread = aside * (0.8 + along * 0.5 - @stroke(along) * 0.3) + sway
+    @at + behind * (1 + along * 1.9) + behind.perpendicular() * spread
+  })
 }

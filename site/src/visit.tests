@@ -50,7 +50,7 @@ pub fn Visit.watch_until(edit self, has_happened: fn(Colony) -> Bool) {
   @next_frame()
 }
 
-fn Visit.on_screen(self, at: Vec2) -> (F64, F64) {
+pub fn Visit.on_screen(self, at: Vec2) -> (F64, F64) {
   uv = @twin.sea().to_window(at).to_f64()
   (uv.x * width, uv.y * height)
 }
@@ -64,6 +64,11 @@ pub fn Visit.color(self, at: Vec2) -> TestColor {
 pub fn Visit.color_beyond(self, chamber: Int, distance: F32) -> TestColor {
   joint = @twin.colony.joints[chamber]
   @color(joint.at + joint.heading * distance)
+}
+
+pub fn Visit.color_beside(self, chamber: Int, distance: F32) -> TestColor {
+  joint = @twin.colony.joints[chamber]
+  @color(joint.at + joint.heading.perpendicular() * distance)
 }
 
 // The brightest of the five largest bells.
