@@ -42,7 +42,8 @@ These are **only tested**:
 - A finger pinches the chamber under it, and the bells beyond fade and recover.
 - The colony stays in the tank, grows, releases medusae, and doesn't starve when it's left alone.
 - What's drawn, and what the placard says. The tests look in the picture for each kind of body, and
-  for morsels, prey, stalls and pinches. They use a software GPU, and it hasn't been run on a real one.
+  for morsels, prey, squeezes, stalls and pinches. They use a software GPU, and the page hasn't been
+  run on a real one.
 
 ## The code
 

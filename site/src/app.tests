@@ -1,11 +1,11 @@
 import math { tau }
 import shading { direction, vec2 }
 import test_tabs { TestColor, css, open_tab, wait }
+import ./colony { Colony }
 import ./gut { Flavor }
 import ./look { color_of }
-import ./visit { Visit }
-import ./colony { Colony }
 import ./medusa { Medusa }
+import ./visit { Visit }
 
 with test_tabs
 
