@@ -16,6 +16,11 @@ const life_seconds = 40
 const sticking_distance = 2
 const links_reeled_per_second = 8
 
+// How far food may be from a mouth and still be near it, in the water and in the gut. Chambers are
+// numbered along the stem, with each branch after the chamber that it leaves.
+const near_distance = 15
+const near_chambers = 8
+
 // `along` counts a tentacle's links from the lips.
 data Hook { tentacle: Size, along: F32 }
 
@@ -68,15 +73,22 @@ pub fn Plankton.step(edit self, edit colony: Colony, sea: Sea, seconds: F32) {
 }
 
 // The lures bring wild copepods, so the colony gets by when there are no visitors. They stay away
-// while enough food is on its way, which for a hungrier mouth is more.
+// from a mouth that has enough food near it, which is more if it hears a stronger call.
 fn Plankton.answer_lures(edit self, colony: Colony, seconds: F32) {
-  food_per_mouth = F32(@prey.size + colony.gut.morsels.size) / F32(colony.tentacles.size)
   for tentacle in colony.tentacles {
-    enough = 0.5 + colony.looks[tentacle.mouth].signal * 7
-    if food_per_mouth < enough and @chance() < seconds {
+    enough = (colony.looks[tentacle.mouth].signal - 0.3) * 11
+    if @chance() < seconds and F32(@food_near(tentacle, colony)) < enough {
       @release(tentacle.point_at(12) + direction(@chance() * tau) * 15, :copepod)
     }
   }
+}
+
+// Food that's farther off doesn't count, since a glut at the tail of a full-grown colony can't
+// reach the big bells before they starve.
+fn Plankton.food_near(self, tentacle: Tentacle, colony: Colony) -> Int {
+  middle = tentacle.point_at(6)
+  @prey.count(prey => (prey.at - middle).length() < near_distance)
+    + colony.gut.morsels.count(morsel => (morsel.chamber - tentacle.mouth).abs() < near_chambers)
 }
 
 fn Prey.swim(edit self, tentacles: [Tentacle], sea: Sea, seconds: F32) {

@@ -1,3 +1,6 @@
+import ./anatomy { plan }
+import ./body { Role }
+
 fn World.run(edit self, seconds: Int) {
   for _ in 0..seconds * 60 { @step() }
 }
@@ -8,6 +11,39 @@ test "a colony that's left alone neither starves nor has its fill" {
     world.run(10)
     expect 0.4 < world.colony.bell_vigor() < 0.97
   }
+}
+
+// The screen is on all day, so this is the colony that most visitors meet.
+fn full_grown(width: Int, height: Int) -> World {
+  var world = World(width, height)
+  for _ in 0..600 {
+    if world.colony.joints.size == plan.size { return world }
+    world.run(1)
+  }
+
+  panic("it's still growing after ten minutes")
+}
+
+fn World.hungers(self, role: Role) -> List<Int> {
+  @colony.gut.chambers
+    .filter_map(chamber => chamber.body)
+    .filter(body => body.role == role)
+    .map(body => Int(body.hunger))
+}
+
+test "a full-grown colony that's left alone neither starves nor has its fill, on any screen" {
+  set_time_limit(600s)
+  (width, height) = each((1600, 1000), (1080, 1920), (2560, 720))
+  var world = full_grown(width, height), vigors = List<F32>()
+  for _ in 0..420 {
+    world.run(1)
+    vigors.push(world.colony.bell_vigor())
+    expect world.colony.bell_vigor() > 0.4
+    for role in Role.all { expect world.hungers(role).all(hunger => hunger < 1000) }
+  }
+
+  // A shoal may fill it for a moment, but there's usually room for a visitor's food.
+  expect vigors.sum() / 420 < 0.9
 }
 
 fn World.press_stem(edit self, finger: Int, rank: Int) -> Int {
@@ -23,12 +59,13 @@ fn World.pinched(self) -> List<Int> {
 test "a tap on the water drops six prey, and a held finger seven more each second" {
   var world = World(1600, 1000)
   world.run(30)
+  in_shoal = world.plankton.prey.count(prey => prey.flavor == :firefly)
   world.press(1, vec2(0.05, 0.9), :firefly)
-  expect world.plankton.prey.count(prey => prey.flavor == :firefly) == 6
+  expect world.plankton.prey.count(prey => prey.flavor == :firefly) == in_shoal + 6
   for _ in 0..62 { world.step() }
   world.lift(1)
   world.run(1)
-  expect world.plankton.prey.count(prey => prey.flavor == :firefly) == 13
+  expect world.plankton.prey.count(prey => prey.flavor == :firefly) == in_shoal + 13
   expect world.pinched().is_empty()
 }
 
