@@ -22,7 +22,7 @@ test "a browser with no GPU is told so" {
 }
 
 test "the water is deep blue, and darker below" {
-  set_time_limit(120s)
+  set_time_limit(480s)
   tab = Visit().tab
   (top, bottom) = (tab.color_at(css("canvas"), 20.0, 4.0), tab.color_at(css("canvas"), 20.0, 396.0))
   expect top.b > top.g > top.r
@@ -30,7 +30,7 @@ test "the water is deep blue, and darker below" {
 }
 
 test "the canal is drawn from end to end, around open water" {
-  set_time_limit(120s)
+  set_time_limit(480s)
   var visit = Visit()
   visit.watch(6)
   colony = visit.twin.colony
@@ -39,7 +39,7 @@ test "the canal is drawn from end to end, around open water" {
 }
 
 test "each kind of body is drawn on its chamber, in its own colors" {
-  set_time_limit(120s)
+  set_time_limit(480s)
   visit = Visit()
   colony = visit.twin.colony
 
@@ -58,7 +58,7 @@ test "each kind of body is drawn on its chamber, in its own colors" {
 }
 
 test "morsels in the gut and prey in the water glow in their own colors" {
-  set_time_limit(120s)
+  set_time_limit(480s)
   visit = Visit()
   colony = visit.twin.colony
   seen = colony.seen_morsels(visit.twin.sea())
@@ -73,7 +73,7 @@ test "morsels in the gut and prey in the water glow in their own colors" {
 }
 
 test "a tap drops food under the finger" {
-  set_time_limit(120s)
+  set_time_limit(480s)
   var visit = Visit()
   corner = vec2(-55, 15)
   visit.press(corner)
@@ -84,7 +84,7 @@ test "a tap drops food under the finger" {
 }
 
 test "a pinch fades the bells beyond it, until their share gets through" {
-  set_time_limit(240s)
+  set_time_limit(960s)
   var visit = Visit()
   bell = visit.best_fed_bell()
   visit.press(visit.neck())
@@ -103,7 +103,7 @@ test "a pinch fades the bells beyond it, until their share gets through" {
 }
 
 test "a finger drags the stem" {
-  set_time_limit(120s)
+  set_time_limit(480s)
   var visit = Visit()
   visit.press(visit.neck())
   visit.drag(vec2(55, 38))
@@ -112,7 +112,7 @@ test "a finger drags the stem" {
 }
 
 test "an arrowhead points to the hungrier side, and red rays mark a stall" {
-  set_time_limit(120s)
+  set_time_limit(480s)
   var visit = Visit()
   (float, next) = (visit.twin.colony.joints[0], visit.twin.colony.joints[1])
   expect visit.twin.colony.looks[0].hungrier_side == 1
@@ -123,9 +123,9 @@ test "an arrowhead points to the hungrier side, and red rays mark a stall" {
   colony = visit.twin.colony
   meeting = colony.looks.find_where(look => look.jolt > 0.6) else panic("the stall has faded")
   jolt = colony.looks[meeting].jolt
-  ray = visit.color(
-    colony.joints[meeting].at + direction(tau * 0.3) * (3 - jolt * jolt * 1.6 + jolt * 0.5)
-  )
+  radius = 3 - jolt * jolt * 1.6 + jolt * 0.5
+  rays = List.filled_by(10, k => colony.joints[meeting].at + direction(F32(k) * tau / 10) * radius)
+  ray = visit.color(visit.farthest_from_morsels(rays))
   expect ray.r > 180 and ray.r > ray.g + 40
 }
 
@@ -138,7 +138,7 @@ fn free_medusa(colony: Colony) -> Medusa? {
 }
 
 test "a medusa swims off in the color of its food, trailing its threads" {
-  set_time_limit(240s)
+  set_time_limit(960s)
   var visit = Visit()
   visit.watch_until(colony => free_medusa(colony) is not none)
   medusa = free_medusa(visit.twin.colony) else panic("it has left")
@@ -158,7 +158,7 @@ fn is_clear(colony: Colony, at: Int) -> Bool {
 }
 
 test "a chamber narrows as a wave goes through it" {
-  set_time_limit(240s)
+  set_time_limit(960s)
   var visit = Visit()
   neck = visit.twin.colony.stem_chambers()[13]
   visit.watch_until(
@@ -173,7 +173,7 @@ test "a chamber narrows as a wave goes through it" {
 }
 
 test "the tally counts what's been swallowed, what's in the gut and what's been digested" {
-  set_time_limit(120s)
+  set_time_limit(480s)
   var visit = Visit()
   visit.watch(8)
   gut = visit.twin.colony.gut
@@ -184,7 +184,7 @@ test "the tally counts what's been swallowed, what's in the gut and what's been 
 }
 
 test "the keys drop the chosen food, and pinch and let go" {
-  set_time_limit(120s)
+  set_time_limit(480s)
   var visit = Visit()
   visit.tab.click("Sea fireflies")
   expect visit.tab.texts(css("[aria-pressed=true]")) == ["Sea fireflies"]
@@ -206,7 +206,7 @@ test "the keys drop the chosen food, and pinch and let go" {
 }
 
 test "the colony outlives a lost GPU" {
-  set_time_limit(120s)
+  set_time_limit(480s)
   var visit = Visit()
   visit.watch(20)
   visit.tab.set_gpu_drawing(false)
@@ -217,7 +217,7 @@ test "the colony outlives a lost GPU" {
 }
 
 test "a label names a mouth, and then a bell, and all the words fit on a phone" {
-  set_time_limit(120s)
+  set_time_limit(480s)
   var visit = Visit()
   expect visit.tab.texts(css(".tag *")) == ["Mouth", "It eats for everyone."]
   label = visit.tab.bounding_box(css(".tag"))

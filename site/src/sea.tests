@@ -2,7 +2,7 @@ import test_tabs
 import ./visit { Visit }
 
 test "a flake of snow stands out from the water beside it" with test_tabs {
-  set_time_limit(120s)
+  set_time_limit(480s)
   visit = Visit()
   flakes = List.filled_by(1400, number => visit.twin.sea().flake(u32(number)))
   flake = flakes

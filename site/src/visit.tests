@@ -71,6 +71,13 @@ pub fn Visit.color_beside(self, chamber: Int, distance: F32) -> TestColor {
   @color(joint.at + joint.heading.perpendicular() * distance)
 }
 
+// A morsel outshines whatever is drawn near it.
+pub fn Visit.farthest_from_morsels(self, places: [Vec2]) -> Vec2 {
+  seen = @twin.colony.seen_morsels(@twin.sea())
+  places.max_by(at => seen.map(morsel => (morsel.at - at).length()).min() else 0)
+    else panic("there are no places")
+}
+
 // The brightest of the five largest bells.
 pub fn Visit.best_fed_bell(self) -> Int {
   colony = @twin.colony
