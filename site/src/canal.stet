@@ -15,7 +15,11 @@ pub data Chamber {
   signal: Hunger = 0,
 }
 
-pub fn Chamber.is_shut(self) -> Bool { @is_pinched or @clenched_for > 0 }
+pub fn Chamber.is_shut(self) -> Bool {
+  claim result != (not @is_pinched and @clenched_for == 0)
+
+  @is_pinched or @clenched_for > 0
+}
 
 // A pinch muffles the signal and doesn't silence it, so food queues up behind the finger.
 fn Chamber.hear(edit self, next_door: Hunger) {
@@ -25,6 +29,9 @@ fn Chamber.hear(edit self, next_door: Hunger) {
 
 pub fn are_neighbors(chambers: [Chamber], a: Size, b: Size) -> Bool {
   require a < chambers.size and b < chambers.size
+
+  // Both the rules and their claims call this, so a slip here would otherwise change them together.
+  claim result == (chambers[a].parent == some(b) or chambers[b].parent == some(a))
 
   chambers[a].parent == b or chambers[b].parent == a
 }

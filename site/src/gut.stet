@@ -103,13 +103,14 @@ pub fn Gut.aim(self, from: Size) -> Size? {
   claim if result is some(to) {
     to < @chambers.size
       and are_neighbors(@chambers, from, to)
-      and not @chambers[to].is_pinched
-      and @chambers[to].clenched_for == 0
+      and @is_open(to)
       and @chambers[to].signal > @chambers[from].signal
       and every other in 0..@chambers.size {
         if are_neighbors(@chambers, from, other) { @chambers[other].signal <= @chambers[to].signal }
       }
   }
+
+  claim if @chambers[from].is_shut() { result is none }
 
   // It holds back only if it's shut, or no side is hungrier, or a hungriest side isn't open.
   claim if result is none and not @chambers[from].is_shut() {

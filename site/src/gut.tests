@@ -63,3 +63,13 @@ test "nothing enters a pinched chamber until it's let go" {
   gut.squeeze(mouth)
   expect places(gut) == [fork]
 }
+
+test "a chamber doesn't aim at a full neighbor until there's room in it" {
+  var gut = small_gut()
+  for _ in 0..3 { _ = gut.swallow(mouth, :krill) }
+  gut.squeeze(mouth)
+  gut.squeeze(fork)
+  expect gut.load(bell) == 3 and gut.aim(fork) is none
+  _ = gut.digest(bell)
+  expect gut.aim(fork) == bell
+}

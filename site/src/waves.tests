@@ -53,6 +53,23 @@ test "waves that meet head-on stall, and then take turns" {
   expect gut.digested[5] == 2
 }
 
+test "waves neither squeeze nor stall against a full chamber" {
+  sides: List<Int> = each([0], [0, 4])
+  var gut = two_mouths(), waves = Waves()
+  gut.pass_time()
+  for _ in 0..3 { _ = gut.swallow(0, :krill) }
+  for from in [0, 1] { gut.squeeze(from) }
+  for mouth in sides {
+    _ = gut.swallow(mouth, :krill)
+    gut.squeeze(mouth)
+  }
+
+  gut.clench(5, 9)
+  waves.beat(edit gut)
+  expect gut.load(2) == 3 and gut.load(1) == 1
+  expect not (waves.last.squeezes + waves.last.stalls).any(wave => wave.to == 2)
+}
+
 test "a busy mouth can't keep another's food stalled forever" {
   (busy, other) = each((0, 4), (4, 0))
   var gut = two_mouths(), waves = Waves(), end = 2
