@@ -36,9 +36,20 @@ pub fn are_neighbors(chambers: [Chamber], a: Size, b: Size) -> Bool {
   chambers[a].parent == b or chambers[b].parent == a
 }
 
+// Only the first chamber has no parent, and every other comes after its own.
+pub spec fn is_tree(chambers: [Chamber]) -> Bool {
+  every at, chamber in chambers {
+    if chamber.parent is some(parent) { parent < at } else { at == 0 }
+  }
+}
+
 // Sets each chamber's signal to the strongest call that reaches it. Any path goes toward the first
 // chamber and then away from it, so one sweep in each direction is enough.
 pub fn spread_hunger(edit chambers: [Chamber]) {
+  claim every at, was in old chambers {
+    chambers[at] == Chamber { ..was, signal: chambers[at].signal }
+  }
+
   for edit chamber in chambers { chamber.signal = chamber.body?.call() else 0 }
 
   for at in reverse 0..chambers.size {

@@ -1,7 +1,7 @@
 // The gut that the whole colony shares, and the morsels in it. Other modules can change a Gut only
 // through these methods, so its rules hold whatever they do.
 import ./body { Body, meal }
-import ./canal { Chamber, are_neighbors }
+import ./canal { Chamber, are_neighbors, is_tree }
 
 // The most morsels that one chamber can hold.
 pub const capacity = 3
@@ -27,6 +27,22 @@ pub type Gut {
   }
   // A chamber never overfills.
   claim every at in 0..@chambers.size { count_in(@morsels, at) <= capacity }
+  // The canal is all one piece, with no loops.
+  claim is_tree(@chambers)
+  // No chamber is ever cut off or moved, and no body is lost or changes its job.
+  claim every method {
+    @chambers.size >= old @chambers.size and every at, was in old @chambers {
+      @chambers[at].parent == was.parent and @chambers[at].body?.role == was.body?.role
+    }
+  }
+  // These say which methods may change what, so they hold for any that's added later too.
+  claim every method except [sprout] { @chambers.size == old @chambers.size }
+  claim every method except [swallow] { @swallowed == old @swallowed }
+  claim every method except [swallow, squeeze, digest] { @morsels == old @morsels }
+  claim every method except [sprout, digest] { @digested == old @digested }
+  claim every method except [pinch] {
+    every at, was in old @chambers { @chambers[at].is_pinched == was.is_pinched }
+  }
 
 fn count_in(morsels: [Morsel], at: Int) -> Int { morsels.count(morsel => morsel.chamber == at) }
 
@@ -47,6 +63,8 @@ pub fn Gut.is_open(self, at: Size) -> Bool {
 // Adds an empty chamber, and returns its number. Only the first has no parent.
 pub fn Gut.sprout(edit self, parent: Size?, body: Body? = none) -> Size {
   require if parent is some(at) { at < @chambers.size } else { @chambers.is_empty() }
+  claim result == old @chambers.size
+  claim @chambers == old @chambers + [Chamber { parent, body }]
   claim @morsels == old @morsels and @digested == old @digested + [0]
 
   @chambers.push(Chamber { parent, body })
@@ -57,13 +75,18 @@ pub fn Gut.sprout(edit self, parent: Size?, body: Body? = none) -> Size {
 // Pinches these chambers shut, and lets go of all the others.
 pub fn Gut.pinch(edit self, held: [Size]) {
   claim identical(self, Gut { ..old self, chambers: @chambers })
-  claim every at in 0..@chambers.size { @chambers[at].is_pinched == held.has(at) }
+  claim every at, was in old @chambers {
+    @chambers[at] == Chamber { ..was, is_pinched: held.has(at) }
+  }
 
   for at, edit chamber in @chambers { chamber.is_pinched = held.has(at) }
 }
 
 pub fn Gut.clench(edit self, at: Size, beats: Size) {
   claim identical(self, Gut { ..old self, chambers: @chambers })
+  claim every other, was in old @chambers {
+    @chambers[other] == if other == at { Chamber { ..was, clenched_for: beats } } else { was }
+  }
 
   @chambers[at].clenched_for = beats
 }
@@ -71,6 +94,15 @@ pub fn Gut.clench(edit self, at: Size, beats: Size) {
 // Lets one beat go by, in which muscles relax, and bodies get hungrier and call for food.
 pub fn Gut.pass_time(edit self) {
   claim identical(self, Gut { ..old self, chambers: @chambers })
+  claim every at, was in old @chambers {
+    @chambers[at].clenched_for == max(was.clenched_for - 1, 0)
+  }
+
+  claim every at, was in old @chambers {
+    if was.body is some(body) {
+      @chambers[at].body?.hunger == some(min(body.hunger + body.role.appetite, body.role.peak))
+    }
+  }
 
   for edit chamber in @chambers {
     chamber.clenched_for = max(chamber.clenched_for - 1, 0)
@@ -84,6 +116,7 @@ pub fn Gut.pass_time(edit self) {
 pub fn Gut.swallow(edit self, at: Size, flavor: Flavor) -> Bool {
   require at < @chambers.size
   claim result == old (@chambers[at].body?.role == :mouth and @is_open(at))
+  claim @chambers == old @chambers
   claim if result {
     @morsels == old @morsels + [Morsel { id: old @swallowed, flavor, chamber: at }]
   } else {
@@ -185,6 +218,10 @@ pub fn Gut.digest(edit self, at: Size) -> Morsel? {
 
   claim every other in 0..@digested.size {
     other == at or @digested[other] == (old @digested)[other]
+  }
+
+  claim every other, was in old @chambers {
+    @chambers[other] == if other == at { Chamber { ..was, body: @chambers[at].body } } else { was }
   }
 
   body = try @chambers[at].body
