@@ -1,6 +1,6 @@
 // The branching canal, and the hunger signal that spreads along it. A canal is a list of chambers,
 // in which each comes after the one that it branches from.
-import ./body { Body, Hunger }
+import ./body { Body, Hunger, meal }
 
 // The signal loses this much in each chamber, so the nearer of two equal calls sounds stronger.
 const fade = 10
@@ -43,9 +43,46 @@ pub spec fn is_tree(chambers: [Chamber]) -> Bool {
   }
 }
 
+// A body that has room for a meal calls as loudly as it's hungry.
+spec fn call_from(chamber: Chamber) -> Int {
+  if chamber.body is some(body) and body.hunger >= meal { body.hunger } else { 0 }
+}
+
+// What's left of a neighbor's signal once it's in this chamber.
+spec fn echo_in(chamber: Chamber, neighbor: Chamber) -> Int {
+  if chamber.is_pinched { (neighbor.signal - 10) / 2 } else { neighbor.signal - 10 }
+}
+
+// Each signal is at least its own body's call, and is only stronger if a neighbor's echo is.
+spec fn have_sources(chambers: [Chamber]) -> Bool {
+  every at, chamber in chambers {
+    chamber.signal >= call_from(chamber)
+      and if chamber.signal > call_from(chamber) {
+        any other in 0..chambers.size {
+          are_neighbors(chambers, at, other) and chamber.signal <= echo_in(chamber, chambers[other])
+        }
+      }
+  }
+}
+
+spec fn hears(chamber: Chamber, neighbor: Chamber) -> Bool {
+  chamber.signal >= echo_in(chamber, neighbor)
+}
+
+// Each chamber's signal is the strongest of its body's call and its neighbors' echoes.
+pub spec fn signals_hunger(chambers: [Chamber]) -> Bool {
+  have_sources(chambers) and every at in 0..chambers.size {
+    every other in 0..chambers.size {
+      if are_neighbors(chambers, at, other) { hears(chambers[at], chambers[other]) }
+    }
+  }
+}
+
 // Sets each chamber's signal to the strongest call that reaches it. Any path goes toward the first
 // chamber and then away from it, so one sweep in each direction is enough.
 pub fn spread_hunger(edit chambers: [Chamber]) {
+  proved require is_tree(chambers)
+  claim signals_hunger(chambers)
   claim every at, was in old chambers {
     chambers[at] == Chamber { ..was, signal: chambers[at].signal }
   }
@@ -53,10 +90,23 @@ pub fn spread_hunger(edit chambers: [Chamber]) {
   for edit chamber in chambers { chamber.signal = chamber.body?.call() else 0 }
 
   for at in reverse 0..chambers.size {
+    invariant is_tree(chambers) and have_sources(chambers)
+    invariant every child in at..chambers.size {
+      if chambers[child].parent is some(parent) { hears(chambers[parent], chambers[child]) }
+    }
+
     if chambers[at].parent is some(parent) { chambers[parent].hear(chambers[at].signal) }
   }
 
   for at in 0..chambers.size {
+    invariant is_tree(chambers) and have_sources(chambers)
+    invariant every child in 0..chambers.size {
+      if chambers[child].parent is some(parent) {
+        hears(chambers[parent], chambers[child])
+          and (child >= at or hears(chambers[child], chambers[parent]))
+      }
+    }
+
     if chambers[at].parent is some(parent) { chambers[at].hear(chambers[parent].signal) }
   }
 }
@@ -85,4 +135,13 @@ pub fn hungrier_side(chambers: [Chamber], at: Size) -> Size? {
   }
 
   if best == at { none } else { best }
+}
+
+// The signal never leads food to a dead end. Where there's no hungrier side, either nothing is
+// heard at all, or the chamber's own body has room for a meal.
+pub proof fn signal_leads_to_hunger(chambers: [Chamber], at: Size) {
+  require at < chambers.size and signals_hunger(chambers)
+  claim if chambers[at].signal > 0 and hungrier_side(chambers, at) is none {
+    chambers[at].body is some(body) and body.hunger >= meal
+  }
 }

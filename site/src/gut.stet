@@ -1,7 +1,7 @@
 // The gut that the whole colony shares, and the morsels in it. Other modules can change a Gut only
 // through these methods, so its rules hold whatever they do.
 import ./body { Body, meal }
-import ./canal { Chamber, are_neighbors, is_tree }
+import ./canal { Chamber, are_neighbors, is_tree, signals_hunger }
 
 // The most morsels that one chamber can hold.
 pub const capacity = 3
@@ -94,6 +94,7 @@ pub fn Gut.clench(edit self, at: Size, beats: Size) {
 // Lets one beat go by, in which muscles relax, and bodies get hungrier and call for food.
 pub fn Gut.pass_time(edit self) {
   claim identical(self, Gut { ..old self, chambers: @chambers })
+  claim signals_hunger(@chambers)
   claim every at, was in old @chambers {
     @chambers[at].clenched_for == max(was.clenched_for - 1, 0)
   }
