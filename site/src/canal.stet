@@ -127,6 +127,12 @@ pub fn hungrier_side(chambers: [Chamber], at: Size) -> Size? {
     }
   }
 
+  claim if result is some(side) {
+    every other in 0..side {
+      if are_neighbors(chambers, at, other) { chambers[other].signal < chambers[side].signal }
+    }
+  }
+
   var best = at
   for other in 0..chambers.size {
     if are_neighbors(chambers, at, other) and chambers[other].signal > chambers[best].signal {

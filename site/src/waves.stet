@@ -1,5 +1,6 @@
 // When each chamber squeezes. The gut keeps a beat, and a squeeze sets off the next chamber one
 // beat later, so it travels as a wave. Waves start at the mouths, and wherever food lies still.
+import ./canal { Chamber, are_neighbors }
 import ./gut { Gut, Morsel }
 
 const beats_between_gulps = 17
@@ -18,24 +19,62 @@ pub type Waves { pub readonly last: Beat = Beat {}, stalled: List<Size> = [], co
 
 pub fn Waves.new() -> Waves { Waves {} }
 
+// It's toward the first of the neighbors with the strongest signal, which is stronger than its own.
+spec fn is_toward_hunger(chambers: [Chamber], wave: Squeeze) -> Bool {
+  Squeeze { from, to } = wave
+  from < chambers.size
+    and to < chambers.size
+    and are_neighbors(chambers, from, to)
+    and chambers[to].signal > chambers[from].signal
+    and every other in 0..chambers.size {
+      if are_neighbors(chambers, from, other) {
+        chambers[other].signal < chambers[to].signal
+          or (chambers[other].signal == chambers[to].signal and to <= other)
+      }
+    }
+}
+
+// Whether a chamber will be neither pinched nor clenched when the next beat begins.
+spec fn will_be_relaxed(chamber: Chamber) -> Bool {
+  not chamber.is_pinched and chamber.clenched_for <= 1
+}
+
 pub fn Waves.beat(edit self, edit gut: Gut) {
-  gut.pass_time()
-  var beat = Beat { meals: digest_all(edit gut) }
-  attempts = @attempts(gut, beat.meals)
-  for attempt in attempts {
-    match outcome_of(attempt, attempts, @stalled) {
-      :squeeze => {
-        gut.squeeze(attempt.from)
-        gut.clench(attempt.from, squeeze_beats)
-        beat.squeezes.push(attempt)
-      }
-      :stall => {
-        gut.clench(attempt.from, stall_beats)
-        beat.stalls.push(attempt)
-      }
-      :give_way => continue
+  claim gut.swallowed == old gut.swallowed and gut.chambers.size == old gut.chambers.size
+  claim every at, was in old gut.chambers {
+    gut.chambers[at].parent == was.parent and gut.chambers[at].is_pinched == was.is_pinched
+  }
+
+  // A morsel stays where it was, or goes by just one of the beat's squeezes.
+  claim every morsel in gut.morsels {
+    any was in old gut.morsels {
+      was.id == morsel.id
+        and was.flavor == morsel.flavor
+        and (was.chamber == morsel.chamber
+          or @last.squeezes.has(Squeeze { from: was.chamber, to: morsel.chamber }))
     }
   }
+
+  claim every wave in @last.squeezes + @last.stalls {
+    is_toward_hunger(gut.chambers, wave)
+      and will_be_relaxed((old gut.chambers)[wave.from])
+      and will_be_relaxed((old gut.chambers)[wave.to])
+  }
+
+  // No morsel jumps a chamber, and none slips into a pinch or out of one.
+  claim every was in old gut.morsels {
+    every morsel in gut.morsels {
+      if morsel.id == was.id and morsel.chamber != was.chamber {
+        are_neighbors(gut.chambers, was.chamber, morsel.chamber)
+          and not gut.chambers[was.chamber].is_pinched
+          and not gut.chambers[morsel.chamber].is_pinched
+      }
+    }
+  }
+
+  gut.pass_time()
+  meals = digest_all(edit gut)
+  beat = Beat { ..carry_out(edit gut, @attempts(gut, meals), @stalled), meals }
 
   // A wave that stalls with nothing in it dies out.
   @stalled.extend(beat.stalls.map(stall => stall.from))
@@ -45,6 +84,13 @@ pub fn Waves.beat(edit self, edit gut: Gut) {
 }
 
 fn digest_all(edit gut: Gut) -> List<Morsel> {
+  claim gut.swallowed == old gut.swallowed and gut.chambers.size == old gut.chambers.size
+  claim every at, was in old gut.chambers {
+    gut.chambers[at] == Chamber { ..was, body: gut.chambers[at].body }
+  }
+
+  claim every morsel in gut.morsels { (old gut.morsels).has(morsel) }
+
   var meals = List<Morsel>()
   for at in 0..gut.chambers.size {
     if gut.digest(at) is some(morsel) { meals.push(morsel) }
@@ -53,11 +99,32 @@ fn digest_all(edit gut: Gut) -> List<Morsel> {
   meals
 }
 
+// No chamber both gives and takes.
+spec fn can_begin_together(gut: Gut, attempts: [Squeeze]) -> Bool {
+  are_aimed(gut, attempts) and every attempt in attempts {
+    every other in attempts { other.from != attempt.to }
+  }
+}
+
+// Each is from a different chamber, which isn't shut, to an open one on its hungrier side.
+spec fn are_aimed(gut: Gut, waves: [Squeeze]) -> Bool {
+  every index, wave in waves {
+    is_toward_hunger(gut.chambers, wave)
+      and not gut.chambers[wave.from].is_shut()
+      and gut.is_open(wave.to)
+      and every earlier in 0..index { waves[earlier].from < wave.from }
+  }
+}
+
 // The squeezes that begin on this beat. A chamber that's about to squeeze isn't open to another,
 // so no morsel moves twice in a beat.
 fn Waves.attempts(self, gut: Gut, meals: [Morsel]) -> List<Squeeze> {
+  claim can_begin_together(gut, result)
+
   var aims = List<Squeeze>()
   for from in 0..gut.chambers.size {
+    invariant are_aimed(gut, aims) and every aim in aims { aim.from < from }
+
     is_eating = meals.any(meal => meal.chamber == from)
     if not is_eating and @is_due(gut, from) and gut.aim(from) is some(to) {
       aims.push(Squeeze { from, to })
@@ -70,6 +137,48 @@ fn Waves.attempts(self, gut: Gut, meals: [Morsel]) -> List<Squeeze> {
 fn Waves.is_due(self, gut: Gut, at: Size) -> Bool {
   gulps = gut.chambers[at].body?.role == :mouth and (@count + at) % beats_between_gulps == 0
   gulps or gut.load(at) > 0 or @last.squeezes.any(squeeze => squeeze.to == at)
+}
+
+fn carry_out(edit gut: Gut, attempts: [Squeeze], stalled: [Size]) -> Beat {
+  proved require can_begin_together(gut, attempts)
+  claim gut.swallowed == old gut.swallowed and gut.chambers.size == old gut.chambers.size
+  claim every at, was in old gut.chambers {
+    gut.chambers[at] == Chamber { ..was, clenched_for: gut.chambers[at].clenched_for }
+  }
+
+  claim every wave in result.squeezes + result.stalls { attempts.has(wave) }
+  claim went_by(result.squeezes, old gut.morsels, gut.morsels)
+
+  var beat = Beat {}
+  for attempt in attempts {
+    invariant every wave in beat.squeezes { attempts.has(wave) }
+    invariant went_by(beat.squeezes, old gut.morsels, gut.morsels)
+
+    match outcome_of(attempt, attempts, stalled) {
+      :squeeze => {
+        prove is_toward_hunger(gut.chambers, attempt)
+        prove if gut.aim(attempt.from) is some(to) { to == attempt.to }
+        gut.squeeze(attempt.from)
+        gut.clench(attempt.from, squeeze_beats)
+        beat.squeezes.push(attempt)
+      }
+      :stall => {
+        gut.clench(attempt.from, stall_beats)
+        beat.stalls.push(attempt)
+      }
+      :give_way => continue
+    }
+  }
+
+  beat
+}
+
+spec fn went_by(squeezes: [Squeeze], before: [Morsel], after: [Morsel]) -> Bool {
+  after.size == before.size and every index, was in before {
+    after[index] == Morsel { ..was, chamber: after[index].chamber }
+      and (after[index] == was
+        or squeezes.has(Squeeze { from: was.chamber, to: after[index].chamber }))
+  }
 }
 
 // Waves that squeeze toward one chamber from different sides meet head-on, and all of them stall.
