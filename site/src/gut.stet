@@ -170,6 +170,11 @@ pub fn Gut.squeeze(edit self, from: Size) {
 
   claim if old @aim(from) is some(to) {
     @load(to) == min(capacity, (old self).load(to) + old @load(from))
+      and @load(from) + @load(to) == (old self).load(to) + old @load(from)
+  }
+
+  claim every other in 0..@chambers.size {
+    other == from or old @aim(from) == other or @load(other) == (old self).load(other)
   }
 
   // Nothing slips into a pinch, or out of one.

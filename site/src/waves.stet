@@ -1,7 +1,7 @@
 // When each chamber squeezes. The gut keeps a beat, and a squeeze sets off the next chamber one
 // beat later, so it travels as a wave. Waves start at the mouths, and wherever food lies still.
-import ./canal { Chamber, are_neighbors }
-import ./gut { Gut, Morsel }
+import ./canal { Chamber, are_neighbors, signals_hunger }
+import ./gut { Gut, Morsel, capacity }
 
 const beats_between_gulps = 17
 const squeeze_beats = 2
@@ -9,8 +9,13 @@ const stall_beats = 4
 
 pub data Squeeze { from: Size, to: Size }
 
-// What happened in one beat.
-pub data Beat { squeezes: List<Squeeze> = [], stalls: List<Squeeze> = [], meals: List<Morsel> = [] }
+// What happened in one beat. An attempt that neither squeezed nor stalled gave way to another.
+pub data Beat {
+  attempts: List<Squeeze> = [],
+  squeezes: List<Squeeze> = [],
+  stalls: List<Squeeze> = [],
+  meals: List<Morsel> = [],
+}
 
 type Outcome = squeeze | stall | give_way
 
@@ -39,6 +44,24 @@ spec fn will_be_relaxed(chamber: Chamber) -> Bool {
   not chamber.is_pinched and chamber.clenched_for <= 1
 }
 
+spec fn is_alone(wave: Squeeze, attempts: [Squeeze]) -> Bool {
+  every other in attempts { other.to != wave.to or other == wave }
+}
+
+// It meets another wave head-on, and none of those that meet there has stalled already.
+spec fn must_stall(wave: Squeeze, attempts: [Squeeze], stalled: [Size]) -> Bool {
+  not is_alone(wave, attempts)
+    and every from in stalled { not attempts.has(Squeeze { ..wave, from }) }
+}
+
+// It meets no other wave, or else it stalled before any that it meets.
+spec fn may_go(wave: Squeeze, attempts: [Squeeze], stalled: [Size]) -> Bool {
+  is_alone(wave, attempts) or any turn in 0..stalled.size {
+    stalled[turn] == wave.from
+      and every earlier in 0..turn { not attempts.has(Squeeze { ..wave, from: stalled[earlier] }) }
+  }
+}
+
 pub fn Waves.beat(edit self, edit gut: Gut) {
   claim gut.swallowed == old gut.swallowed and gut.chambers.size == old gut.chambers.size
   claim every at, was in old gut.chambers {
@@ -55,7 +78,7 @@ pub fn Waves.beat(edit self, edit gut: Gut) {
     }
   }
 
-  claim every wave in @last.squeezes + @last.stalls {
+  claim every wave in @last.attempts {
     is_toward_hunger(gut.chambers, wave)
       and will_be_relaxed((old gut.chambers)[wave.from])
       and will_be_relaxed((old gut.chambers)[wave.to])
@@ -71,6 +94,20 @@ pub fn Waves.beat(edit self, edit gut: Gut) {
       }
     }
   }
+
+  claim every wave in @last.squeezes + @last.stalls { @last.attempts.has(wave) }
+  claim every wave in @last.attempts {
+    @last.stalls.has(wave) == must_stall(wave, @last.attempts, old @stalled)
+      and @last.squeezes.has(wave) == may_go(wave, @last.attempts, old @stalled)
+  }
+
+  // Of waves that meet head-on, two never both get through.
+  claim every wave in @last.squeezes {
+    every other in @last.squeezes + @last.stalls { other.to != wave.to or other == wave }
+  }
+
+  // A squeeze passes on as many morsels as fit.
+  claim every wave in @last.squeezes { gut.load(wave.from) == 0 or gut.load(wave.to) == capacity }
 
   gut.pass_time()
   meals = digest_all(edit gut)
@@ -147,10 +184,33 @@ fn carry_out(edit gut: Gut, attempts: [Squeeze], stalled: [Size]) -> Beat {
   }
 
   claim every wave in result.squeezes + result.stalls { attempts.has(wave) }
-  claim went_by(result.squeezes, old gut.morsels, gut.morsels)
+  claim result.attempts == attempts
+  claim every wave in attempts {
+    result.stalls.has(wave) == must_stall(wave, attempts, stalled)
+      and result.squeezes.has(wave) == may_go(wave, attempts, stalled)
+  }
 
-  var beat = Beat {}
-  for attempt in attempts {
+  claim went_by(result.squeezes, old gut.morsels, gut.morsels)
+  claim every wave in result.squeezes { gut.load(wave.from) == 0 or gut.load(wave.to) == capacity }
+
+  var beat = Beat { attempts }
+  for done, attempt in attempts {
+    invariant every wave: Squeeze {
+      beat.stalls.has(wave) == (attempts[..done].has(wave) and must_stall(wave, attempts, stalled))
+    }
+
+    invariant every wave: Squeeze {
+      beat.squeezes.has(wave) == (attempts[..done].has(wave) and may_go(wave, attempts, stalled))
+    }
+
+    invariant every wave in beat.squeezes {
+      gut.load(wave.from) == 0 or gut.load(wave.to) == capacity
+    }
+
+    invariant every wave in attempts[done..] {
+      not gut.chambers[wave.from].is_shut() and not gut.chambers[wave.to].is_shut()
+    }
+
     invariant every wave in beat.squeezes { attempts.has(wave) }
     invariant went_by(beat.squeezes, old gut.morsels, gut.morsels)
 
@@ -184,6 +244,14 @@ spec fn went_by(squeezes: [Squeeze], before: [Morsel], after: [Morsel]) -> Bool 
 // Waves that squeeze toward one chamber from different sides meet head-on, and all of them stall.
 // They then go in the order that they stalled, or a busy side could hold the other up forever.
 fn outcome_of(attempt: Squeeze, attempts: [Squeeze], stalled: [Size]) -> Outcome {
+  proved require attempts.has(attempt)
+  proved require every index, wave in attempts {
+    every earlier in 0..index { attempts[earlier].from < wave.from }
+  }
+
+  claim (result == :stall) == must_stall(attempt, attempts, stalled)
+  claim (result == :squeeze) == may_go(attempt, attempts, stalled)
+
   meeting = attempts.filter(other => other.to == attempt.to)
   if meeting.size == 1 { return :squeeze }
   first = stalled.first_where(from => meeting.any(other => other.from == from)) else return :stall
