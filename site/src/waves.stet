@@ -1,6 +1,6 @@
 // When each chamber squeezes. The gut keeps a beat, and a squeeze sets off the next chamber one
 // beat later, so it travels as a wave. Waves start at the mouths, and wherever food lies still.
-import ./canal { Chamber, are_neighbors, signals_hunger }
+import ./canal { Chamber, are_neighbors }
 import ./gut { Gut, Morsel, capacity }
 
 const beats_between_gulps = 17
@@ -44,6 +44,24 @@ spec fn will_be_relaxed(chamber: Chamber) -> Bool {
   not chamber.is_pinched and chamber.clenched_for <= 1
 }
 
+// A chamber has no wave of its own if it's empty, isn't a mouth, and hasn't just been squeezed
+// into.
+spec fn is_idle(gut: Gut, at: Size, last: Beat) -> Bool {
+  require at < gut.chambers.size
+
+  gut.load(at) == 0
+    and gut.chambers[at].body?.role != :mouth
+    and every wave in last.squeezes { wave.to != at }
+}
+
+spec fn eaten_at(meals: [Morsel], at: Size) -> Int { meals.count(meal => meal.chamber == at) }
+
+// This is for claims, which can't call a method that edits.
+fn one_beat_later(take gut: Gut) -> Gut {
+  gut.pass_time()
+  gut
+}
+
 spec fn is_alone(wave: Squeeze, attempts: [Squeeze]) -> Bool {
   every other in attempts { other.to != wave.to or other == wave }
 }
@@ -68,6 +86,18 @@ pub fn Waves.beat(edit self, edit gut: Gut) {
     gut.chambers[at].parent == was.parent and gut.chambers[at].is_pinched == was.is_pinched
   }
 
+  // The waves go by a signal that was spread afresh as the beat began.
+  claim every at, fresh in one_beat_later(old gut).chambers {
+    gut.chambers[at].signal == fresh.signal
+  }
+
+  // A morsel leaves the gut only as a meal, which is counted for the body in its chamber.
+  claim every was in old gut.morsels {
+    @last.meals.has(was) or any morsel in gut.morsels { morsel.id == was.id }
+  }
+
+  claim every at, was in old gut.digested { gut.digested[at] == was + eaten_at(@last.meals, at) }
+
   // A morsel stays where it was, or goes by just one of the beat's squeezes.
   claim every morsel in gut.morsels {
     any was in old gut.morsels {
@@ -82,6 +112,19 @@ pub fn Waves.beat(edit self, edit gut: Gut) {
     is_toward_hunger(gut.chambers, wave)
       and will_be_relaxed((old gut.chambers)[wave.from])
       and will_be_relaxed((old gut.chambers)[wave.to])
+      and (old gut).load(wave.to) - eaten_at(@last.meals, wave.to) < capacity
+  }
+
+  // Food that isn't being eaten doesn't lie still while its hungrier side is open and idle.
+  claim every wave: Squeeze {
+    if is_toward_hunger(gut.chambers, wave)
+        and will_be_relaxed((old gut.chambers)[wave.from])
+        and will_be_relaxed((old gut.chambers)[wave.to])
+        and (old gut).load(wave.from) > 0
+        and eaten_at(@last.meals, wave.from) == 0
+        and is_idle(old gut, wave.to, old @last) {
+      @last.attempts.has(wave)
+    }
   }
 
   // No morsel jumps a chamber, and none slips into a pinch or out of one.
@@ -100,6 +143,11 @@ pub fn Waves.beat(edit self, edit gut: Gut) {
     @last.stalls.has(wave) == must_stall(wave, @last.attempts, old @stalled)
       and @last.squeezes.has(wave) == may_go(wave, @last.attempts, old @stalled)
   }
+
+  // A chamber that stalls joins the back of the queue, until it has squeezed or has no food left.
+  claim @stalled == (old @stalled + @last.stalls.map(wave => wave.from)).filter(
+    at => gut.load(at) > 0 and not @last.squeezes.any(wave => wave.from == at)
+  )
 
   // Of waves that meet head-on, two never both get through.
   claim every wave in @last.squeezes {
@@ -126,7 +174,12 @@ fn digest_all(edit gut: Gut) -> List<Morsel> {
     gut.chambers[at] == Chamber { ..was, body: gut.chambers[at].body }
   }
 
-  claim every morsel in gut.morsels { (old gut.morsels).has(morsel) }
+  claim every at, was in old gut.chambers { gut.chambers[at].body?.role == was.body?.role }
+  claim is_permutation(gut.morsels + result, old gut.morsels)
+  claim every at, was in old gut.digested { gut.digested[at] == was + eaten_at(result, at) }
+  claim every at in 0..gut.chambers.size {
+    gut.load(at) == (old gut).load(at) - eaten_at(result, at)
+  }
 
   var meals = List<Morsel>()
   for at in 0..gut.chambers.size {
@@ -143,13 +196,16 @@ spec fn can_begin_together(gut: Gut, attempts: [Squeeze]) -> Bool {
   }
 }
 
-// Each is from a different chamber, which isn't shut, to an open one on its hungrier side.
+spec fn is_aimed(gut: Gut, wave: Squeeze) -> Bool {
+  is_toward_hunger(gut.chambers, wave)
+    and not gut.chambers[wave.from].is_shut()
+    and gut.is_open(wave.to)
+}
+
+// They're in order, so no chamber has two.
 spec fn are_aimed(gut: Gut, waves: [Squeeze]) -> Bool {
   every index, wave in waves {
-    is_toward_hunger(gut.chambers, wave)
-      and not gut.chambers[wave.from].is_shut()
-      and gut.is_open(wave.to)
-      and every earlier in 0..index { waves[earlier].from < wave.from }
+    is_aimed(gut, wave) and every earlier in 0..index { waves[earlier].from < wave.from }
   }
 }
 
@@ -157,10 +213,27 @@ spec fn are_aimed(gut: Gut, waves: [Squeeze]) -> Bool {
 // so no morsel moves twice in a beat.
 fn Waves.attempts(self, gut: Gut, meals: [Morsel]) -> List<Squeeze> {
   claim can_begin_together(gut, result)
+  claim every wave: Squeeze {
+    if is_aimed(gut, wave)
+        and gut.load(wave.from) > 0
+        and eaten_at(meals, wave.from) == 0
+        and is_idle(gut, wave.to, @last) {
+      result.has(wave)
+    }
+  }
 
   var aims = List<Squeeze>()
   for from in 0..gut.chambers.size {
-    invariant are_aimed(gut, aims) and every aim in aims { aim.from < from }
+    invariant are_aimed(gut, aims)
+      and every aim in aims { aim.from < from and @is_due(gut, aim.from) }
+    invariant every wave: Squeeze {
+      if wave.from < from
+          and is_aimed(gut, wave)
+          and gut.load(wave.from) > 0
+          and eaten_at(meals, wave.from) == 0 {
+        aims.has(wave)
+      }
+    }
 
     is_eating = meals.any(meal => meal.chamber == from)
     if not is_eating and @is_due(gut, from) and gut.aim(from) is some(to) {
