@@ -3,6 +3,8 @@
 import ./canal { Chamber, are_neighbors }
 import ./gut { Gut, Morsel, capacity }
 
+part wave_terms
+
 const beats_between_gulps = 17
 const squeeze_beats = 2
 const stall_beats = 4
@@ -23,62 +25,6 @@ type Outcome = squeeze | stall | give_way
 pub type Waves { pub readonly last: Beat = Beat {}, stalled: List<Size> = [], count: Size = 0 }
 
 pub fn Waves.new() -> Waves { Waves {} }
-
-// It's toward the first of the neighbors with the strongest signal, which is stronger than its own.
-spec fn is_toward_hunger(chambers: [Chamber], wave: Squeeze) -> Bool {
-  Squeeze { from, to } = wave
-  from < chambers.size
-    and to < chambers.size
-    and are_neighbors(chambers, from, to)
-    and chambers[to].signal > chambers[from].signal
-    and every other in 0..chambers.size {
-      if are_neighbors(chambers, from, other) {
-        chambers[other].signal < chambers[to].signal
-          or (chambers[other].signal == chambers[to].signal and to <= other)
-      }
-    }
-}
-
-// Whether a chamber will be neither pinched nor clenched when the next beat begins.
-spec fn will_be_relaxed(chamber: Chamber) -> Bool {
-  not chamber.is_pinched and chamber.clenched_for <= 1
-}
-
-// A chamber has no wave of its own if it's empty, isn't a mouth, and hasn't just been squeezed
-// into.
-spec fn is_idle(gut: Gut, at: Size, last: Beat) -> Bool {
-  require at < gut.chambers.size
-
-  gut.load(at) == 0
-    and gut.chambers[at].body?.role != :mouth
-    and every wave in last.squeezes { wave.to != at }
-}
-
-spec fn eaten_at(meals: [Morsel], at: Size) -> Int { meals.count(meal => meal.chamber == at) }
-
-// This is for claims, which can't call a method that edits.
-fn one_beat_later(take gut: Gut) -> Gut {
-  gut.pass_time()
-  gut
-}
-
-spec fn is_alone(wave: Squeeze, attempts: [Squeeze]) -> Bool {
-  every other in attempts { other.to != wave.to or other == wave }
-}
-
-// It meets another wave head-on, and none of those that meet there has stalled already.
-spec fn must_stall(wave: Squeeze, attempts: [Squeeze], stalled: [Size]) -> Bool {
-  not is_alone(wave, attempts)
-    and every from in stalled { not attempts.has(Squeeze { ..wave, from }) }
-}
-
-// It meets no other wave, or else it stalled before any that it meets.
-spec fn may_go(wave: Squeeze, attempts: [Squeeze], stalled: [Size]) -> Bool {
-  is_alone(wave, attempts) or any turn in 0..stalled.size {
-    stalled[turn] == wave.from
-      and every earlier in 0..turn { not attempts.has(Squeeze { ..wave, from: stalled[earlier] }) }
-  }
-}
 
 pub fn Waves.beat(edit self, edit gut: Gut) {
   claim gut.swallowed == old gut.swallowed and gut.chambers.size == old gut.chambers.size
@@ -108,6 +54,19 @@ pub fn Waves.beat(edit self, edit gut: Gut) {
     }
   }
 
+  // No morsel jumps a chamber, and none slips into a pinch or out of one.
+  claim every was in old gut.morsels {
+    every morsel in gut.morsels {
+      if morsel.id == was.id and morsel.chamber != was.chamber {
+        are_neighbors(gut.chambers, was.chamber, morsel.chamber)
+          and not gut.chambers[was.chamber].is_pinched
+          and not gut.chambers[morsel.chamber].is_pinched
+      }
+    }
+  }
+
+  // A chamber tries to squeeze only if it's relaxed, and only into an open one on its hungrier
+  // side.
   claim every wave in @last.attempts {
     is_toward_hunger(gut.chambers, wave)
       and will_be_relaxed((old gut.chambers)[wave.from])
@@ -127,17 +86,7 @@ pub fn Waves.beat(edit self, edit gut: Gut) {
     }
   }
 
-  // No morsel jumps a chamber, and none slips into a pinch or out of one.
-  claim every was in old gut.morsels {
-    every morsel in gut.morsels {
-      if morsel.id == was.id and morsel.chamber != was.chamber {
-        are_neighbors(gut.chambers, was.chamber, morsel.chamber)
-          and not gut.chambers[was.chamber].is_pinched
-          and not gut.chambers[morsel.chamber].is_pinched
-      }
-    }
-  }
-
+  // Waves that meet head-on stall and then take turns, and any other goes ahead.
   claim every wave in @last.squeezes + @last.stalls { @last.attempts.has(wave) }
   claim every wave in @last.attempts {
     @last.stalls.has(wave) == must_stall(wave, @last.attempts, old @stalled)
@@ -149,9 +98,10 @@ pub fn Waves.beat(edit self, edit gut: Gut) {
     at => gut.load(at) > 0 and not @last.squeezes.any(wave => wave.from == at)
   )
 
-  // Of waves that meet head-on, two never both get through.
+  // Two waves never both get into one chamber, and nothing gets through a stall.
   claim every wave in @last.squeezes {
-    every other in @last.squeezes + @last.stalls { other.to != wave.to or other == wave }
+    every other in @last.squeezes { other.to != wave.to or other == wave }
+      and every stall in @last.stalls { stall.to != wave.to and stall.from != wave.from }
   }
 
   // A squeeze passes on as many morsels as fit.
@@ -187,26 +137,6 @@ fn digest_all(edit gut: Gut) -> List<Morsel> {
   }
 
   meals
-}
-
-// No chamber both gives and takes.
-spec fn can_begin_together(gut: Gut, attempts: [Squeeze]) -> Bool {
-  are_aimed(gut, attempts) and every attempt in attempts {
-    every other in attempts { other.from != attempt.to }
-  }
-}
-
-spec fn is_aimed(gut: Gut, wave: Squeeze) -> Bool {
-  is_toward_hunger(gut.chambers, wave)
-    and not gut.chambers[wave.from].is_shut()
-    and gut.is_open(wave.to)
-}
-
-// They're in order, so no chamber has two.
-spec fn are_aimed(gut: Gut, waves: [Squeeze]) -> Bool {
-  every index, wave in waves {
-    is_aimed(gut, wave) and every earlier in 0..index { waves[earlier].from < wave.from }
-  }
 }
 
 // The squeezes that begin on this beat. A chamber that's about to squeeze isn't open to another,
@@ -304,14 +234,6 @@ fn carry_out(edit gut: Gut, attempts: [Squeeze], stalled: [Size]) -> Beat {
   }
 
   beat
-}
-
-spec fn went_by(squeezes: [Squeeze], before: [Morsel], after: [Morsel]) -> Bool {
-  after.size == before.size and every index, was in before {
-    after[index] == Morsel { ..was, chamber: after[index].chamber }
-      and (after[index] == was
-        or squeezes.has(Squeeze { from: was.chamber, to: after[index].chamber }))
-  }
 }
 
 // Waves that squeeze toward one chamber from different sides meet head-on, and all of them stall.
