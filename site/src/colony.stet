@@ -11,7 +11,7 @@ import ./pose { Joint }
 import ./sea { Sea }
 import ./stem { Stem }
 import ./tentacle { Tentacle }
-import ./waves { Waves }
+import ./waves { Waves, has_moved_fairly }
 
 const beats_per_second = 4
 const meals_per_medusa = 2
@@ -51,6 +51,13 @@ pub fn Colony.new(sea: Sea) -> Colony {
 }
 
 pub fn Colony.step(edit self, pinches: [Pinch], sea: Sea, seconds: F32) {
+  claim @gut.chambers.size >= old @gut.chambers.size
+  claim every at in 0..old @gut.chambers.size {
+    @gut.chambers[at].is_pinched == pinches.any(pinch => pinch.chamber == at)
+  }
+
+  claim has_moved_fairly(old @gut, @gut)
+
   @gut.pinch(pinches.map(pinch => pinch.chamber))
   @phase += seconds * beats_per_second
   if @phase >= 1 {

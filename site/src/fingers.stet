@@ -9,22 +9,44 @@ import ./plankton { Plankton }
 const food_per_tap = 6
 const food_per_second = 7
 
-type Gesture = pinch(chamber: Size) | sprinkle(flavor: Flavor)
+pub type Gesture = pinch(chamber: Size) | sprinkle(flavor: Flavor)
 
 // `owed` is the food that's due to fall from the finger, which may be a fraction.
 data Finger { at: Vec2, doing: Gesture, age: F32 = 0, owed: F32 = 0 }
 
 // `down` is keyed by the browser's id for each pointer.
 pub type Fingers { down: Map<Int, Finger> = Map() }
+  // A finger goes on with what it began, wherever it moves and however long it stays.
+  claim every method except [pinch, sprinkle, lift] {
+    every id: Int { @gesture_of(id) == (old self).gesture_of(id) }
+  }
 
 pub fn Fingers.new() -> Fingers { Fingers {} }
 
+// This is none for a finger that isn't down.
+pub spec fn Fingers.gesture_of(self, id: Int) -> Gesture? { @down.get(id)?.doing }
+
+pub spec fn Fingers.hold(self, chamber: Size) -> Bool {
+  any id: Int { @gesture_of(id) == :pinch(chamber) }
+}
+
+// Whether every other finger is still doing what it was.
+pub spec fn Fingers.keep_others(self, before: Fingers, id: Int) -> Bool {
+  every other: Int {
+    other == id or @gesture_of(other) == before.gesture_of(other)
+  }
+}
+
 pub fn Fingers.pinch(edit self, id: Int, at: Vec2, chamber: Size) {
+  claim @gesture_of(id) == :pinch(chamber) and @keep_others(old self, id)
+
   @down[id] = Finger { at, doing: :pinch(chamber) }
 }
 
 // The first food falls at once, since a quick tap may be over before the next step.
 pub fn Fingers.sprinkle(edit self, id: Int, at: Vec2, flavor: Flavor, edit plankton: Plankton) {
+  claim @gesture_of(id) == :sprinkle(flavor) and @keep_others(old self, id)
+
   @down[id] = Finger { at, doing: :sprinkle(flavor) }
   for _ in 0..food_per_tap { plankton.release(at, flavor) }
 }
@@ -33,11 +55,17 @@ pub fn Fingers.move(edit self, id: Int, at: Vec2) {
   if edit @down.get(id) is some(finger) { finger.at = at }
 }
 
-pub fn Fingers.lift(edit self, id: Int) { _ = @down.swap_remove(id) }
+pub fn Fingers.lift(edit self, id: Int) {
+  claim @gesture_of(id) is none and @keep_others(old self, id)
+
+  _ = @down.swap_remove(id)
+}
 
 pub fn Fingers.is_down(self, id: Int) -> Bool { @down.has(id) }
 
 pub fn Fingers.pinches(self) -> List<Pinch> {
+  claim every at: Size { result.any(pinch => pinch.chamber == at) == @hold(at) }
+
   @down.values().filter_map(finger => {
     :pinch(chamber) = finger.doing else return none
     Pinch { chamber, at: finger.at }

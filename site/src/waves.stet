@@ -26,6 +26,20 @@ pub type Waves { pub readonly last: Beat = Beat {}, stalled: List<Size> = [], co
 
 pub fn Waves.new() -> Waves { Waves {} }
 
+// No morsel has jumped a chamber, or slipped into a pinch or out of one.
+pub spec fn has_moved_fairly(before: Gut, after: Gut) -> Bool {
+  every was in before.morsels {
+    every morsel in after.morsels {
+      if morsel.id == was.id and morsel.chamber != was.chamber {
+        was.chamber < after.chambers.size
+          and are_neighbors(after.chambers, was.chamber, morsel.chamber)
+          and not after.chambers[was.chamber].is_pinched
+          and not after.chambers[morsel.chamber].is_pinched
+      }
+    }
+  }
+}
+
 pub fn Waves.beat(edit self, edit gut: Gut) {
   claim gut.swallowed == old gut.swallowed and gut.chambers.size == old gut.chambers.size
   claim every at, was in old gut.chambers {
@@ -54,16 +68,7 @@ pub fn Waves.beat(edit self, edit gut: Gut) {
     }
   }
 
-  // No morsel jumps a chamber, and none slips into a pinch or out of one.
-  claim every was in old gut.morsels {
-    every morsel in gut.morsels {
-      if morsel.id == was.id and morsel.chamber != was.chamber {
-        are_neighbors(gut.chambers, was.chamber, morsel.chamber)
-          and not gut.chambers[was.chamber].is_pinched
-          and not gut.chambers[morsel.chamber].is_pinched
-      }
-    }
-  }
+  claim has_moved_fairly(old gut, gut)
 
   // A chamber tries to squeeze only if it's relaxed, and only into an open one on its hungrier
   // side.

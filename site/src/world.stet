@@ -7,6 +7,7 @@ import ./gut { Flavor }
 import ./plankton { Plankton }
 import ./sea { Sea }
 import ./tour { Tag }
+import ./waves { has_moved_fairly }
 
 pub const step_seconds = 1.0 / 60.0
 
@@ -50,6 +51,14 @@ pub fn World.sea(self) -> Sea { Sea(@width, @height, @seconds) }
 pub fn World.tag(self) -> Tag? { tour.tag_at(@colony, @seconds - head_start_seconds) }
 
 pub fn World.step(edit self) {
+  // A chamber is pinched just when some finger holds it.
+  claim @colony.gut.chambers.size >= old @colony.gut.chambers.size
+  claim every at in 0..old @colony.gut.chambers.size {
+    @colony.gut.chambers[at].is_pinched == (old @fingers).hold(at)
+  }
+
+  claim has_moved_fairly(old @colony.gut, @colony.gut)
+
   @seconds += step_seconds
   (sea, seconds) = (@sea(), F32(step_seconds))
   @idle_steps += 1
@@ -75,9 +84,17 @@ pub fn World.drag(edit self, finger: Int, uv: Vec2) {
   @fingers.move(finger, @sea().from_window(uv.map(saturate)))
 }
 
-pub fn World.lift(edit self, finger: Int) { @fingers.lift(finger) }
+pub fn World.lift(edit self, finger: Int) {
+  claim @fingers.gesture_of(finger) is none and @fingers.keep_others(old @fingers, finger)
 
-pub fn World.lift_all(edit self) { @fingers = Fingers() }
+  @fingers.lift(finger)
+}
+
+pub fn World.lift_all(edit self) {
+  claim every finger: Int { @fingers.gesture_of(finger) is none }
+
+  @fingers = Fingers()
+}
 
 pub fn World.feed_next_mouth(edit self, flavor: Flavor) {
   @idle_steps = 0
