@@ -1,6 +1,6 @@
 import math { tau }
 import shading { direction, vec2 }
-import test_tabs { TestColor, css, open_tab, wait }
+import test_tabs { BrowserTab, TestColor, css, open_tab, wait }
 import ./colony { Colony }
 import ./gut { Flavor }
 import ./look { color_of }
@@ -102,6 +102,44 @@ test "a pinch fades the bells beyond it, until their share gets through" {
   expect max(lit.r, lit.g) > 200
 }
 
+const when_pinched = "Pinched shut. No food gets past your finger until you let go."
+
+// One visitor holds the stem and another sprinkles food, until something takes their touches away.
+fn expect_let_go_by(interrupt: fn(BrowserTab)) {
+  var visit = Visit()
+  corner = vec2(-55, 15)
+  visit.press(visit.neck())
+  visit.press(corner, finger: 2)
+  visit.watch(1)
+  expect visit.tab.is_visible(when_pinched)
+  expect visit.color(corner + vec2(-3, 0)).r > 120
+
+  // `held` goes on as if nothing had happened, which shows where more food would have fallen.
+  var held = copy visit.twin
+  interrupt(visit.tab)
+  visit.twin.lift_all()
+  visit.watch(5)
+  for _ in 0..5 * 60 { held.step() }
+
+  expect not visit.tab.is_visible(when_pinched)
+  expect visit.color(corner + vec2(-3, 0)).r < 40
+  unfallen = held.plankton.prey.filter(prey => (prey.at - corner).length() < 4)
+  expect unfallen.size > 0 and unfallen.all(prey => visit.color(prey.at).r < 40)
+}
+
+test "touches that are cancelled let go of the stem, and stop the food" {
+  set_time_limit(480s)
+  expect_let_go_by(tab => tab.cancel_touch())
+}
+
+test "a window that loses the focus lets go of the stem, and stops the food" {
+  set_time_limit(480s)
+  expect_let_go_by(tab => {
+    tab.hide()
+    tab.show()
+  })
+}
+
 test "a finger drags the stem" {
   set_time_limit(480s)
   var visit = Visit()
@@ -199,7 +237,7 @@ test "the keys drop the chosen food, and pinch and let go" {
 
   visit.tab.press("p")
   visit.next_frame()
-  expect visit.tab.is_visible("Pinched shut. No food gets past your finger until you let go.")
+  expect visit.tab.is_visible(when_pinched)
   visit.tab.press("p")
   visit.next_frame()
   expect visit.tab.is_visible("Tap the water to drop food. Hold the stem to pinch it shut.")
