@@ -140,6 +140,28 @@ test "a window that loses the focus lets go of the stem, and stops the food" {
   })
 }
 
+test "a full-grown colony is drawn to its tail, and fades and recovers at a pinch" {
+  set_time_limit(960s)
+  var visit = Visit()
+  visit.watch(270)
+  visit.watch_until(growing => growing.joints.size == 146)
+  colony = visit.twin.colony
+  throat = visit.color_beyond(colony.members(:mouth)[7], 2.2)
+  expect throat.r > 90 and throat.r > throat.g + 30
+  expect visit.color(colony.joints[colony.stem_chambers()[63]].at).b > 80
+
+  bell = visit.best_fed_bell()
+  visit.press(visit.neck())
+  visit.watch(45)
+  faded = visit.color_beyond(bell, 4.2)
+  expect max(faded.r, faded.g) < 100
+
+  visit.lift()
+  visit.watch_until(later => later.looks[bell].vigor > 0.8)
+  lit = visit.color_beyond(bell, 4.2)
+  expect max(lit.r, lit.g) > 200
+}
+
 test "a finger drags the stem" {
   set_time_limit(480s)
   var visit = Visit()

@@ -91,6 +91,14 @@ fn mouths(gut: Gut) -> List<Int> {
   List.filled_by(gut.chambers.size, at => at).filter(at => plan[at].role == :mouth)
 }
 
+type Age = young | full_grown
+
+fn gut_at(age: Age) -> Gut {
+  var gut = young_gut()
+  while age == :full_grown and gut.chambers.size < plan.size { anatomy.grow(edit gut) }
+  gut
+}
+
 fn feast(edit gut: Gut, edit waves: Waves, beats: Int) {
   for _ in 0..beats {
     for mouth in mouths(gut) { _ = gut.swallow(mouth, :krill) }
@@ -106,7 +114,7 @@ fn bell_hungers(gut: Gut) -> List<Int> {
 }
 
 test "the bells beyond a pinch starve while their share waits, and recover when it gets through" {
-  var gut = young_gut(), waves = Waves()
+  var gut = gut_at(each(Age.young, Age.full_grown)), waves = Waves()
   neck = plan.find_where(part => part.place == :stem(13)) else panic("there's no neck")
   gut.pinch([neck])
   feast(edit gut, edit waves, 240)
@@ -150,7 +158,7 @@ fn expect_fair_moves(before: Gut, after: Gut, beat: Beat) {
 test "whatever visitors do, morsels move a chamber at a time, and all are digested in the end" (
   acts: List<Visit>,
 ) {
-  var gut = young_gut(), waves = Waves()
+  var gut = gut_at(each(Age.young, Age.full_grown)), waves = Waves()
   feast(edit gut, edit waves, 2)
   for act in acts {
     visit(edit gut, act)

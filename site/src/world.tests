@@ -84,6 +84,50 @@ test "several visitors can pinch and feed at once, and a pinch lasts until its l
   expect world.pinched().is_empty()
 }
 
+// The vigor of each bell that's ahead of this chamber, and of each that's behind it.
+fn World.bells_around(self, chamber: Int) -> (List<F32>, List<F32>) {
+  bells = @colony.members(:bell)
+  (
+    bells.filter(at => at < chamber).map(at => @colony.looks[at].vigor),
+    bells.filter(at => at > chamber).map(at => @colony.looks[at].vigor),
+  )
+}
+
+test "a full-grown colony's big bells fade beyond a pinch, and each recovers, fed or not" {
+  set_time_limit(240s)
+  is_fed = each(false, true)
+  var world = full_grown(1600, 1000)
+  neck = world.press_stem(1, 13)
+  if is_fed { world.press(2, vec2(0.5, 0.5), :krill) }
+  world.run(45)
+  (beyond, behind) = world.bells_around(neck)
+  expect world.pinched() == [neck] and world.colony.gut.load(neck + 1) == 3
+  expect beyond.size == 10 and beyond.all(vigor => vigor < 0.05)
+  expect behind.size == 8 and behind.all(vigor => vigor > 0.4)
+
+  world.lift(1)
+  var brightest = copy beyond
+  for _ in 0..30 {
+    world.run(1)
+    for bell, vigor in world.bells_around(neck).0 { brightest[bell] = max(brightest[bell], vigor) }
+  }
+
+  expect brightest.all(vigor => vigor > 0.8)
+  expect world.colony.bell_vigor() > 0.6
+}
+
+test "a finger pinches the chamber under it, all along a full-grown stem" {
+  set_time_limit(240s)
+  var world = full_grown(1600, 1000)
+  expect world.colony.stem_chambers().size == 64
+  for rank in 0..64 {
+    chamber = world.press_stem(1, rank)
+    world.step()
+    expect world.pinched() == [chamber]
+    world.lift(1)
+  }
+}
+
 test "a dragged stem follows the finger to the window's edge without tearing, and swims back" {
   var world = World(1600, 1000)
   held = world.press_stem(1, 30)
