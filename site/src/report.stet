@@ -11,6 +11,9 @@ pub table Mood | words: Str {
 pub data Report { swallowed: Int, in_gut: Int, digested: Int, mood: Mood }
 
 pub fn Report.new(colony: Colony) -> Report {
+  claim result.swallowed == colony.gut.swallowed and result.in_gut == colony.gut.morsels.size
+  claim result.swallowed == result.in_gut + result.digested
+
   gut = colony.gut
   Report {
     swallowed: gut.swallowed,

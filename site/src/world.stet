@@ -31,6 +31,8 @@ pub type World {
   idle_steps: Size = 0,
   next_mouth: Size = 0,
 }
+  // No touch or key reaches the gut except by way of a step.
+  claim every pub method except [step] { identical(@colony.gut, old @colony.gut) }
 
 // The size is the picture's, in pixels.
 pub fn World.new(width: Int, height: Int) -> World {
