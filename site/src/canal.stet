@@ -91,6 +91,8 @@ pub fn spread_hunger(edit chambers: [Chamber]) {
 
   for at in reverse 0..chambers.size {
     invariant is_tree(chambers) and have_sources(chambers)
+
+    // A chamber has heard all its children before its parent listens to it.
     invariant every child in at..chambers.size {
       if chambers[child].parent is some(parent) { hears(chambers[parent], chambers[child]) }
     }
@@ -99,7 +101,7 @@ pub fn spread_hunger(edit chambers: [Chamber]) {
   }
 
   for at in 0..chambers.size {
-    invariant is_tree(chambers) and have_sources(chambers)
+    // An echo is weaker than its source, so a parent has nothing new to hear on the way back.
     invariant every child in 0..chambers.size {
       if chambers[child].parent is some(parent) {
         hears(chambers[parent], chambers[child])

@@ -220,10 +220,13 @@ fn carry_out(edit gut: Gut, attempts: [Squeeze], stalled: [Size]) -> Beat {
     }
 
     invariant every wave in beat.squeezes { attempts.has(wave) }
+
+    // No chamber both gives and takes, so a morsel that has moved stays put.
     invariant went_by(beat.squeezes, old gut.morsels, gut.morsels)
 
     match outcome_of(attempt, attempts, stalled) {
       :squeeze => {
+        // Earlier squeezes left the signal alone, so the chamber can't aim anywhere else now.
         prove is_toward_hunger(gut.chambers, attempt)
         prove if gut.aim(attempt.from) is some(to) { to == attempt.to }
         gut.squeeze(attempt.from)
