@@ -30,7 +30,13 @@ pub view Placard(report: Report, edit food: Flavor) {
     </div>
     <div class="segmented" role="group" aria-label="Food">
       for flavor in Flavor.all {
-        <button class="food-{flavor.name}" aria-pressed={@food == flavor} on.click={@food = flavor}>
+        // A touch makes no click while another finger is down, and a key makes only a click.
+        <button
+          class="food-{flavor.name}"
+          aria-pressed={@food == flavor}
+          on.pointerdown={@food = flavor}
+          on.click={@food = flavor}
+        >
           {name_of(flavor)}
         </button>
       }
