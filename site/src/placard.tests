@@ -43,3 +43,13 @@ test "every button answers a mouse, a key and a finger, whoever else is at the g
     if other is not none { visit.lift(finger: 2) }
   }
 }
+
+test "two fingers that spread on the buttons don't zoom the page" {
+  set_time_limit(480s)
+  tab = Visit().tab
+  title = tab.bounding_box(css("h1"))
+  tab.finger_down("Copepods", 10.0, 20.0, finger: 1)
+  tab.finger_down("Krill", 50.0, 20.0, finger: 2)
+  tab.finger_move("Copepods", -200.0, -100.0, finger: 1)
+  expect tab.bounding_box(css("h1")) == title
+}
