@@ -1,5 +1,6 @@
 import shading { vec2 }
 import test_tabs { css }
+import ./report { Mood }
 import ./visit { Visit }
 
 with test_tabs
@@ -52,4 +53,24 @@ test "two fingers that spread on the buttons don't zoom the page" {
   tab.finger_down("Krill", 50.0, 20.0, finger: 2)
   tab.finger_move("Copepods", -200.0, -100.0, finger: 1)
   expect tab.bounding_box(css("h1")) == title
+}
+
+test "a swipe that begins anywhere leaves the page still, and another visitor can pinch meanwhile" {
+  set_time_limit(480s)
+  var visit = Visit()
+  (tab, glass) = (visit.tab, css("html"))
+  tab.set_gpu_drawing(false)
+  title = tab.bounding_box(css("h1"))
+  for box in tab.bounding_boxes(css("main > *, main > * > *, button")) {
+    tab.finger_down(glass, box.x + box.width / 2.0, box.y + 1.0, finger: 2)
+    tab.finger_move(glass, 100.0, 300.0, finger: 2)
+    visit.press(visit.neck())
+    tab.finger_move(glass, 10.0, 300.0, finger: 2)
+    visit.next_frame()
+    expect tab.is_visible(Mood.pinched.words)
+    expect tab.bounding_box(css("h1")) == title
+
+    visit.lift()
+    tab.finger_up(finger: 2)
+  }
 }
