@@ -2,7 +2,10 @@
 
 html, body { margin: 0; height: 100%; overflow: hidden; background: #020616; }
 html { font-size: clamp(14px, 0.55vw + 0.9vh, 32px); }
-canvas { position: fixed; inset: 0; width: 100%; height: 100%; touch-action: none; cursor: pointer; }
+canvas { position: fixed; inset: 0; width: 100%; height: 100%; cursor: pointer; }
+
+/* The browser mustn't take any touch for a scroll or a zoom, since visitors share the screen. */
+* { touch-action: none; }
 
 main {
   --faint: #8fb0cf;

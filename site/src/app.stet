@@ -99,7 +99,7 @@ fn press_key(event: KeyEvent) {
 }
 
 view Page() {
-  <main class="dark" on.keydown={press_key(event)}>
+  <main class="dark" on.keydown={press_key(event)} on.contextmenu={event.prevent_default()}>
     <canvas
       role="img"
       aria-label="A siphonophore, a long chain of glassy bodies, swimming in dark water."
@@ -108,7 +108,6 @@ view Page() {
       on.pointermove={drag(event)}
       on.pointerup={lift(event.id)}
       on.pointercancel={lift(event.id)}
-      on.contextmenu={event.prevent_default()}
     ></canvas>
     if @tank is some(world) {
       if world.tag() is some(tag) { <Label tag={tag} uv={world.sea().to_window(tag.at)}/> }
