@@ -198,3 +198,23 @@ test "a shoal comes by after forty seconds, unless there's a visitor" {
   expect alone.plankton.prey.count(prey => prey.flavor != :copepod) == 24
   expect visited.plankton.prey.all(prey => prey.flavor == :copepod)
 }
+
+// Takes a step, and returns how many morsels of this flavor were swallowed in it.
+fn World.step_and_count(edit self, flavor: Flavor) -> Int {
+  before = @colony.gut.swallowed
+  @step()
+  @colony.gut.morsels.count(morsel => morsel.id >= before and morsel.flavor == flavor)
+}
+
+fn in_clear_water() -> World { World { ..World(1600, 900), plankton: Plankton() } }
+
+test "the food from a whole hand on the glass gets to the mouths" {
+  set_time_limit(120s)
+  var world = in_clear_water(), swallowed = 0
+  for finger in 0..5 {
+    world.press(finger, vec2(0.1 + F32(finger) * 0.02, 0.9), :firefly)
+  }
+
+  for _ in 0..30 * 60 { swallowed += world.step_and_count(:firefly) }
+  expect swallowed >= 20
+}
