@@ -1,5 +1,6 @@
 import ./anatomy { plan }
 import ./body { Role }
+import ./gut { Morsel }
 
 fn World.run(edit self, seconds: Int) {
   for _ in 0..seconds * 60 { @step() }
@@ -199,11 +200,11 @@ test "a shoal comes by after forty seconds, unless there's a visitor" {
   expect visited.plankton.prey.all(prey => prey.flavor == :copepod)
 }
 
-// Takes a step, and returns how many morsels of this flavor were swallowed in it.
-fn World.step_and_count(edit self, flavor: Flavor) -> Int {
+// Takes a step, and returns the morsels that were swallowed in it.
+fn World.step_and_swallow(edit self) -> List<Morsel> {
   before = @colony.gut.swallowed
   @step()
-  @colony.gut.morsels.count(morsel => morsel.id >= before and morsel.flavor == flavor)
+  @colony.gut.morsels.filter(morsel => morsel.id >= before)
 }
 
 fn in_clear_water() -> World { World { ..World(1600, 900), plankton: Plankton() } }
@@ -215,6 +216,35 @@ test "the food from a whole hand on the glass gets to the mouths" {
     world.press(finger, vec2(0.1 + F32(finger) * 0.02, 0.9), :firefly)
   }
 
-  for _ in 0..30 * 60 { swallowed += world.step_and_count(:firefly) }
+  for _ in 0..30 * 60 {
+    swallowed += world.step_and_swallow().count(morsel => morsel.flavor == :firefly)
+  }
+
   expect swallowed >= 20
+}
+
+type Feeding = holding | drumming
+
+test "however a crowd feeds it, the crowd's food gets in, and so does one other visitor's tap" {
+  set_time_limit(300s)
+  (fingers, feeding) = (each(3, 10), each(Feeding.all))
+  corner = vec2(F32(each(0.05, 0.95)), F32(each(0.05, 0.95)))
+  var world = in_clear_water(), crowds = 0, visitors = 0
+  for tick in 0..30 * 60 {
+    if tick == 0 or (feeding == :drumming and tick % 15 == 0) {
+      for finger in 0..fingers { world.press(finger, corner, :firefly) }
+    }
+
+    if tick == 10 * 60 {
+      world.press(10, vec2(0.5, 0.8), :krill)
+      world.lift(10)
+    }
+
+    swallowed = world.step_and_swallow()
+    crowds += swallowed.count(morsel => morsel.flavor == :firefly)
+    visitors += swallowed.count(morsel => morsel.flavor == :krill)
+    expect world.plankton.prey.size <= 200
+  }
+
+  expect crowds >= 20 and visitors >= 3
 }
