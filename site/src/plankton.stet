@@ -2,7 +2,7 @@
 // reeled in to the mouth.
 import math { tau }
 import random { Rng }
-import shading { Vec2, direction, sin, smoothstep, vec2 }
+import shading { Vec2, direction, floor, sin, smoothstep, vec2 }
 import ./colony { Colony }
 import ./gut { Flavor }
 import ./look { color_of }
@@ -11,6 +11,7 @@ import ./sea { Sea }
 import ./tentacle { Tentacle }
 
 const most_prey = 200
+const patch_width = 12
 const shoal_size = 24
 const life_seconds = 40
 const sticking_distance = 2
@@ -37,16 +38,25 @@ pub type Plankton { pub readonly prey: List<Prey> = [], rng: Rng = random.new(1)
 
 pub fn Plankton.new() -> Plankton { Plankton {} }
 
-// If the water is crowded, the oldest prey makes way.
 pub fn Plankton.release(edit self, at: Vec2, flavor: Flavor) {
-  if @prey.size == most_prey {
-    @prey.sort_by(prey => prey.age)
-    _ = @prey.pop()
-  }
-
+  if @prey.size == most_prey { @make_room() }
   velocity = direction(@chance() * tau) * (3 + @chance() * 7)
   phase = @chance() * tau
   @prey.push(Prey { at, flavor, velocity, phase })
+}
+
+// The thickest patch gives up a prey, so that a crowd's food can't push out one visitor's. That's
+// the youngest that has been seen, since the older ones are nearer to being eaten.
+fn Plankton.make_room(edit self) {
+  var counts = Map<(Int, Int), Int>()
+  for prey in @prey { counts.get_or_insert(prey.patch(), 0) += 1 }
+  @prey.sort_by(prey => (prey.age > 0, counts[prey.patch()], -prey.age))
+  _ = @prey.pop()
+}
+
+fn Prey.patch(self) -> (Int, Int) {
+  corner = (@at / patch_width).map(floor)
+  (corner.x.to_int_clamped(-999, 999), corner.y.to_int_clamped(-999, 999))
 }
 
 // A shoal swims in from just beyond the left or the right of the window.

@@ -16,7 +16,7 @@ test "food from the far corner finds a tentacle, is swallowed once, and colors a
   expect ids.size == 1 and was_digested
 }
 
-test "in crowded water, new food takes the place of the oldest" {
+test "in crowded water, new food takes the place of older food" {
   sea = Sea(160, 100, 0.0)
   var colony = Colony(sea), plankton = Plankton()
   for _ in 0..300 { plankton.release(vec2(-70, 44), :krill) }
