@@ -248,3 +248,12 @@ test "however a crowd feeds it, the crowd's food gets in, and so does one other 
 
   expect crowds >= 20 and visitors >= 3
 }
+
+test "a pinch between two mouths fades the bells beyond it" {
+  var world = World(1600, 1000)
+  middle = world.press_stem(1, 30)
+  world.run(60)
+  (beyond, behind) = world.bells_around(middle)
+  expect beyond.size == 12 and beyond.all(vigor => vigor < 0.05)
+  expect behind.size == 3 and behind.all(vigor => vigor > 0.4)
+}
