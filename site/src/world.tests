@@ -257,3 +257,51 @@ test "a pinch between two mouths fades the bells beyond it" {
   expect beyond.size == 12 and beyond.all(vigor => vigor < 0.05)
   expect behind.size == 3 and behind.all(vigor => vigor > 0.4)
 }
+
+// Holds the stem for two minutes and lets go. The bells that it parts from the mouth at `fed_rank`
+// have to go dark while the others live on, and then each has to light up again.
+fn expect_fading(take world: World, pinched_rank: Int, fed_rank: Int) {
+  stem = world.colony.stem_chambers()
+  bells = world.colony.members(:bell)
+  beyond = bells.filter(bell => {
+    rank = stem.count(at => at < bell) - 1
+    min(rank, fed_rank) <= pinched_rank <= max(rank, fed_rank)
+  })
+
+  _ = world.press_stem(1, pinched_rank)
+  world.run(120)
+  expect bells.filter(bell => world.colony.looks[bell].vigor < 0.05) == beyond
+
+  world.lift(1)
+  var dark = copy beyond
+  for _ in 0..60 {
+    if dark.is_empty() { break }
+    world.run(1)
+    dark.retain(bell => world.colony.looks[bell].vigor < 0.6)
+  }
+
+  expect dark.is_empty()
+}
+
+// The rank of the stem's chamber that each mouth hangs from.
+const mouth_ranks = [17, 23, 29, 35, 41, 47, 53, 59]
+
+test "wherever an unfed colony is pinched, the bells that are cut off from its last mouth fade" {
+  set_time_limit(600s)
+  world = if each(false, true) { full_grown(1600, 1000) } else { World(1600, 1000) }
+  for rank in 0..world.colony.stem_chambers().size {
+    expect_fading(world, rank, mouth_ranks[world.colony.tentacles.size - 1])
+  }
+}
+
+test "whichever mouth a visitor fed, a pinch on either side of it fades the bells beyond" {
+  set_time_limit(600s)
+  var world = full_grown(1600, 1000)
+  mouth = each(0..8)
+  world.press(2, world.sea().to_window(world.colony.tentacles[mouth].points[0]), :krill)
+  world.lift(2)
+  world.run(10)
+  for offset in [-9, -1, 1, 4] {
+    expect_fading(world, mouth_ranks[mouth] + offset, mouth_ranks[mouth])
+  }
+}
