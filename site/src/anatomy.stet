@@ -18,7 +18,7 @@ data Branch { role: Role, side: Side, length: Size = 1 }
 
 const big_bells = 10
 const neck_length = 4
-const first_groups = 5
+pub const first_groups = 5
 const most_groups = 8
 const meals_per_chamber = 14
 

@@ -60,6 +60,17 @@ pub fn Gut.is_open(self, at: Size) -> Bool {
   not @chambers[at].is_shut() and @load(at) < capacity
 }
 
+// Whether there's a pinch on the way from one chamber to another, or at either end.
+pub fn Gut.is_pinched_between(self, a: Size, b: Size) -> Bool {
+  var earlier = min(a, b), later = max(a, b)
+  while earlier != later and not @chambers[later].is_pinched {
+    parent = @chambers[later].parent else panic("only the first chamber has no parent")
+    (earlier, later) = (min(earlier, parent), max(earlier, parent))
+  }
+
+  @chambers[later].is_pinched
+}
+
 // Adds an empty chamber, and returns its number. Only the first has no parent.
 pub fn Gut.sprout(edit self, parent: Size?, body: Body? = none) -> Size {
   require if parent is some(at) { at < @chambers.size } else { @chambers.is_empty() }

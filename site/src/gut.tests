@@ -73,3 +73,12 @@ test "a chamber doesn't aim at a full neighbor until there's room in it" {
   _ = gut.digest(bell)
   expect gut.aim(fork) == bell
 }
+
+test "a pinch is between two chambers only if it's on the way, or at an end" {
+  var gut = small_gut()
+  held = each(fork, mouth, bell, bud)
+  gut.pinch([held])
+  expect gut.is_pinched_between(mouth, bud) == (held != bell)
+  expect gut.is_pinched_between(bud, mouth) == (held != bell)
+  expect gut.is_pinched_between(mouth, mouth) == (held == mouth)
+}

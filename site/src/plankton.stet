@@ -3,6 +3,7 @@
 import math { tau }
 import random { Rng }
 import shading { Vec2, direction, floor, sin, smoothstep, vec2 }
+import ./anatomy { first_groups }
 import ./colony { Colony }
 import ./gut { Flavor }
 import ./look { color_of }
@@ -28,21 +29,28 @@ data Hook { tentacle: Size, along: F32 }
 pub type Prey {
   pub readonly at: Vec2,
   pub readonly flavor: Flavor,
+  is_wild: Bool,
   velocity: Vec2,
   phase: F32,
   age: F32 = 0,
   hook: Hook? = none,
 }
 
-pub type Plankton { pub readonly prey: List<Prey> = [], rng: Rng = random.new(1) }
+// `last_fed` is the tentacle whose mouth last swallowed a visitor's food. It starts as the young
+// colony's hindmost.
+pub type Plankton {
+  pub readonly prey: List<Prey> = [],
+  last_fed: Size = first_groups - 1,
+  rng: Rng = random.new(1),
+}
 
 pub fn Plankton.new() -> Plankton { Plankton {} }
 
-pub fn Plankton.release(edit self, at: Vec2, flavor: Flavor) {
+pub fn Plankton.release(edit self, at: Vec2, flavor: Flavor, is_wild: Bool = false) {
   if @prey.size == most_prey { @make_room() }
   velocity = direction(@chance() * tau) * (3 + @chance() * 7)
   phase = @chance() * tau
-  @prey.push(Prey { at, flavor, velocity, phase })
+  @prey.push(Prey { at, flavor, is_wild, velocity, phase })
 }
 
 // The thickest patch gives up a prey, so that a crowd's food can't push out one visitor's. That's
@@ -65,30 +73,42 @@ pub fn Plankton.send_shoal(edit self, sea: Sea) {
   side: F32 = if @chance() < 0.5 { -1 } else { 1 }
   for _ in 0..shoal_size {
     at = vec2(side * (sea.size.x * 0.5 + 2 + @chance() * 30), (@chance() - 0.5) * sea.size.y)
-    @release(at, flavor)
+    @release(at, flavor, is_wild: true)
   }
 }
 
 fn Plankton.chance(edit self) -> F32 { F32(@rng.float()) }
 
 pub fn Plankton.step(edit self, edit colony: Colony, sea: Sea, seconds: F32) {
-  @answer_lures(colony, seconds)
+  cut_off = @cut_off(colony)
+  @answer_lures(colony, cut_off, seconds)
   for edit prey in @prey {
     prey.age += seconds
-    if prey.hook is none { prey.swim(colony.tentacles, sea, seconds) }
+    if prey.hook is none { prey.swim(colony.tentacles, cut_off, sea, seconds) }
   }
 
   @reel_in(edit colony, seconds)
   @prey.retain(prey => prey.age < life_seconds)
 }
 
+// The tentacles that a pinch parts from the mouth that was last fed. Wild food shuns them, or the
+// bells beyond the pinch would never fade.
+fn Plankton.cut_off(self, colony: Colony) -> List<Int> {
+  mouths = colony.tentacles.map(tentacle => tentacle.mouth)
+  fed = mouths[@last_fed]
+  List
+    .filled_by(mouths.size, number => number)
+    .filter(number => colony.gut.is_pinched_between(mouths[number], fed))
+}
+
 // The lures bring wild copepods, so the colony gets by when there are no visitors. They stay away
 // from a mouth that has enough food near it, which is more if it hears a stronger call.
-fn Plankton.answer_lures(edit self, colony: Colony, seconds: F32) {
-  for tentacle in colony.tentacles {
+fn Plankton.answer_lures(edit self, colony: Colony, cut_off: [Int], seconds: F32) {
+  for number, tentacle in colony.tentacles {
+    if cut_off.has(number) { continue }
     enough = (colony.looks[tentacle.mouth].signal - 0.3) * 11
     if @chance() < seconds and F32(@food_near(tentacle, colony)) < enough {
-      @release(tentacle.point_at(12) + direction(@chance() * tau) * 15, :copepod)
+      @release(tentacle.point_at(12) + direction(@chance() * tau) * 15, :copepod, is_wild: true)
     }
   }
 }
@@ -101,8 +121,8 @@ fn Plankton.food_near(self, tentacle: Tentacle, colony: Colony) -> Int {
     + colony.gut.morsels.count(morsel => (morsel.chamber - tentacle.mouth).abs() < near_chambers)
 }
 
-fn Prey.swim(edit self, tentacles: [Tentacle], sea: Sea, seconds: F32) {
-  nearest = nearest_hook(tentacles, @at)
+fn Prey.swim(edit self, tentacles: [Tentacle], cut_off: [Int], sea: Sea, seconds: F32) {
+  nearest = @nearest_hook(tentacles, cut_off)
   toward = tentacles[nearest.tentacle].point_at(nearest.along) - @at
   dart = 4 + smoothstep(0.3, 1, sin(@age * 5 + @phase)) * 9
   heading = toward.normalize_or_zero().rotate(direction(sin(@age * 1.3 + @phase * 3) * 0.9))
@@ -113,11 +133,12 @@ fn Prey.swim(edit self, tentacles: [Tentacle], sea: Sea, seconds: F32) {
   if toward.length() < sticking_distance and @age > 0.4 { @hook = nearest }
 }
 
-fn nearest_hook(tentacles: [Tentacle], at: Vec2) -> Hook {
+fn Prey.nearest_hook(self, tentacles: [Tentacle], cut_off: [Int]) -> Hook {
   var nearest = Hook { tentacle: 0, along: 0 }, least: F32 = 1e30
   for number, tentacle in tentacles {
+    if @is_wild and cut_off.has(number) { continue }
     for link, point in tentacle.points {
-      distance = (point - at).length_squared()
+      distance = (point - @at).length_squared()
       if distance < least {
         (nearest, least) = (Hook { tentacle: number, along: F32(link) }, distance)
       }
@@ -139,7 +160,11 @@ fn Plankton.reel_in(edit self, edit colony: Colony, seconds: F32) {
 
     mouth = colony.tentacles[hook.tentacle].mouth
     if along < 6 { colony.tempt(mouth) }
-    if along == 0 and colony.swallow(mouth, prey.flavor) { continue }
+    if along == 0 and colony.swallow(mouth, prey.flavor) {
+      if not prey.is_wild { @last_fed = hook.tentacle }
+      continue
+    }
+
     at = prey.at.mix(colony.tentacles[hook.tentacle].point_at(along), seconds * 14)
     uneaten.push(Prey { ..prey, at, hook: Hook { ..hook, along } })
   }

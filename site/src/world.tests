@@ -259,7 +259,7 @@ test "a pinch between two mouths fades the bells beyond it" {
 }
 
 // Holds the stem for two minutes and lets go. The bells that it parts from the mouth at `fed_rank`
-// have to go dark while the others live on, and then each has to light up again.
+// have to go dark and stay dark while the others get food, and then each has to light up again.
 fn expect_fading(take world: World, pinched_rank: Int, fed_rank: Int) {
   stem = world.colony.stem_chambers()
   bells = world.colony.members(:bell)
@@ -269,11 +269,16 @@ fn expect_fading(take world: World, pinched_rank: Int, fed_rank: Int) {
   })
 
   _ = world.press_stem(1, pinched_rank)
-  world.run(120)
-  expect bells.filter(bell => world.colony.looks[bell].vigor < 0.05) == beyond
+  world.run(110)
+  var dark = copy bells
+  for _ in 0..15 {
+    world.run(1)
+    dark.retain(bell => world.colony.looks[bell].vigor < 0.05)
+  }
+
+  expect dark == beyond
 
   world.lift(1)
-  var dark = copy beyond
   for _ in 0..60 {
     if dark.is_empty() { break }
     world.run(1)
@@ -286,12 +291,10 @@ fn expect_fading(take world: World, pinched_rank: Int, fed_rank: Int) {
 // The rank of the stem's chamber that each mouth hangs from.
 const mouth_ranks = [17, 23, 29, 35, 41, 47, 53, 59]
 
-test "wherever an unfed colony is pinched, the bells that are cut off from its last mouth fade" {
+test "wherever an unfed colony is pinched, the bells that are cut off from its fifth mouth fade" {
   set_time_limit(600s)
   world = if each(false, true) { full_grown(1600, 1000) } else { World(1600, 1000) }
-  for rank in 0..world.colony.stem_chambers().size {
-    expect_fading(world, rank, mouth_ranks[world.colony.tentacles.size - 1])
-  }
+  for rank in 0..world.colony.stem_chambers().size { expect_fading(world, rank, mouth_ranks[4]) }
 }
 
 test "whichever mouth a visitor fed, a pinch on either side of it fades the bells beyond" {
