@@ -308,3 +308,12 @@ test "whichever mouth a visitor fed, a pinch on either side of it fades the bell
     expect_fading(world, mouth_ranks[mouth] + offset, mouth_ranks[mouth])
   }
 }
+
+test "a pinched float doesn't draw the food away from the bells behind it" {
+  set_time_limit(120s)
+  var world = World(1600, 1000)
+  float = world.press_stem(1, 0)
+  world.press(2, vec2(0.5, 0.5), :krill)
+  world.run(120)
+  expect world.bells_around(float).1.all(vigor => vigor > 0.4)
+}
