@@ -87,6 +87,11 @@ pub fn spread_hunger(edit chambers: [Chamber]) {
     chambers[at] == Chamber { ..was, signal: chambers[at].signal }
   }
 
+  // No food can get into a pinch, so one never outcalls a body that's more than half starved.
+  claim every chamber in chambers {
+    if chamber.is_pinched { chamber.signal <= 500 }
+  }
+
   for edit chamber in chambers { chamber.signal = chamber.body?.call() else 0 }
 
   for at in reverse 0..chambers.size {
