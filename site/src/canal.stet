@@ -22,9 +22,12 @@ pub fn Chamber.is_shut(self) -> Bool {
 }
 
 // A pinch muffles the signal and doesn't silence it, so food queues up behind the finger.
+fn Chamber.muffled(self, call: Hunger) -> Hunger {
+  if @is_pinched { call / 2 } else { call }
+}
+
 fn Chamber.hear(edit self, next_door: Hunger) {
-  faded = max(next_door - fade, 0)
-  @signal = max(@signal, if @is_pinched { faded / 2 } else { faded })
+  @signal = max(@signal, @muffled(max(next_door - fade, 0)))
 }
 
 pub fn are_neighbors(chambers: [Chamber], a: Size, b: Size) -> Bool {
@@ -43,9 +46,10 @@ pub spec fn is_tree(chambers: [Chamber]) -> Bool {
   }
 }
 
-// A body that has room for a meal calls as loudly as it's hungry.
+// A body that has room for a meal calls as loudly as it's hungry, or half that if it's pinched.
 spec fn call_from(chamber: Chamber) -> Int {
-  if chamber.body is some(body) and body.hunger >= meal { body.hunger } else { 0 }
+  call = if chamber.body is some(body) and body.hunger >= meal { body.hunger } else { 0 }
+  if chamber.is_pinched { call / 2 } else { call }
 }
 
 // What's left of a neighbor's signal once it's in this chamber.
@@ -92,7 +96,9 @@ pub fn spread_hunger(edit chambers: [Chamber]) {
     if chamber.is_pinched { chamber.signal <= 500 }
   }
 
-  for edit chamber in chambers { chamber.signal = chamber.body?.call() else 0 }
+  for edit chamber in chambers {
+    chamber.signal = chamber.muffled(chamber.body?.call() else 0)
+  }
 
   for at in reverse 0..chambers.size {
     invariant is_tree(chambers) and have_sources(chambers)

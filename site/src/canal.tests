@@ -15,8 +15,9 @@ test "a call fades with distance, and a body with no room for a meal makes none"
   expect signals(between(299, 299)) == [0, 0, 0, 0, 0]
 }
 
-test "a pinch halves the call that passes through it" {
+test "a pinch halves the call that passes through it, or begins in it" {
   expect signals(between(800, 0, pinched: 2)) == [800, 790, 390, 380, 370]
+  expect signals(between(800, 0, pinched: 0)) == [400, 390, 380, 370, 360]
 }
 
 test "the hungrier side is the one with the stronger call" {
@@ -44,10 +45,8 @@ fn heard_at(chambers: [Chamber], at: Size, asked_by: Size?) -> Int {
   }
 
   hunger = chambers[at].body?.hunger else 0
-  max(
-    if chambers[at].is_pinched { loudest / 2 } else { loudest },
-    if hunger < 300 { 0 } else { hunger },
-  )
+  if hunger >= 300 { loudest = max(loudest, hunger) }
+  if chambers[at].is_pinched { loudest / 2 } else { loudest }
 }
 
 test "two sweeps find the strongest call in any canal" (parts: List<(u8, Body?, Bool)>) {
