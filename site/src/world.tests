@@ -317,3 +317,23 @@ test "a pinched float doesn't draw the food away from the bells behind it" {
   world.run(120)
   expect world.bells_around(float).1.all(vigor => vigor > 0.4)
 }
+
+fn World.is_in_window(self, chamber: Int) -> Bool {
+  (@sea().to_window(@colony.joints[chamber].at) - 0.5).max_abs_component() < 0.5
+}
+
+test "the stem stays in sight on a wall of three screens" {
+  var world = World(5760, 1080)
+  for _ in 0..60 {
+    world.run(1)
+    expect world.colony.stem_chambers().all(at => world.is_in_window(at))
+  }
+}
+
+test "a neck that the keyboard holds stays in sight when the screen is turned" {
+  var world = World(1920, 1080)
+  world.toggle_neck_pinch()
+  world.resize(1080, 1920)
+  world.run(1)
+  expect world.is_in_window(world.pinched()[0])
+}
