@@ -337,3 +337,28 @@ test "a neck that the keyboard holds stays in sight when the screen is turned" {
   world.run(1)
   expect world.is_in_window(world.pinched()[0])
 }
+
+test "every chamber stays in a window of any shape, on every lap" {
+  set_time_limit(600s)
+  long_side = each(1080, 1440, 1920, 2560, 3840, 5760, 20000)
+  (width, height) = each((long_side, 1080), (1080, long_side))
+  var world = World(width, height)
+  for _ in 0..1800 {
+    world.run(1)
+    for at in 0..world.colony.joints.size { expect world.is_in_window(at) }
+  }
+}
+
+test "a held chamber keeps its place in the window, however the window changes" (
+  rank: Percent,
+  sizes: List<(u16, u16)>,
+) {
+  var world = World { colony: Colony(Sea(160, 100, 0.0)), width: 160, height: 100 }
+  held = world.press_stem(1, rank % 46)
+  finger = world.sea().to_window(world.colony.joints[held].at)
+  for (width, height) in sizes {
+    world.resize(width, height)
+    world.step()
+    expect (world.sea().to_window(world.colony.joints[held].at) - finger).length() < 0.001
+  }
+}
