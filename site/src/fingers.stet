@@ -55,6 +55,10 @@ pub fn Fingers.move(edit self, id: Int, at: Vec2) {
   if edit @down.get(id) is some(finger) { finger.at = at }
 }
 
+pub fn Fingers.scale(edit self, factor: Vec2) {
+  for _, edit finger in @down { finger.at *= factor }
+}
+
 pub fn Fingers.lift(edit self, id: Int) {
   claim @gesture_of(id) is none and @keep_others(old self, id)
 

@@ -8,8 +8,10 @@ import shading {
 }
 import ./shapes { hump }
 
-// The tank has the same area in a window of any shape, so the colony always has room.
+// The tank has the same area in any window but a very long one, where it's larger, so that the
+// colony always has room to turn.
 const area = 13500
+const shortest_side = 74
 
 // A screen may be left on for weeks, and an F32 can't count that long. So the time starts over
 // after this many seconds, which doesn't show in a sine whose rate is in whole hundredths.
@@ -20,7 +22,7 @@ pub data Sea { size: Vec2, time: F32, pixel: F32 }
 
 pub fn Sea.new(width: Int, height: Int, seconds: F64) -> Sea {
   pixels = vec2(F32(max(width, 1)), F32(max(height, 1)))
-  pixel = sqrt(area / (pixels.x * pixels.y))
+  pixel = max(sqrt(area / (pixels.x * pixels.y)), shortest_side / min(pixels.x, pixels.y))
   Sea { size: pixels * pixel, time: F32(seconds - (seconds / period).floor() * period), pixel }
 }
 

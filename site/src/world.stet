@@ -48,7 +48,12 @@ pub fn World.new(width: Int, height: Int) -> World {
   world
 }
 
-pub fn World.resize(edit self, width: Int, height: Int) { (@width, @height) = (width, height) }
+// Each finger keeps its place in the window.
+pub fn World.resize(edit self, width: Int, height: Int) {
+  before = @sea().size
+  (@width, @height) = (width, height)
+  @fingers.scale(@sea().size / before)
+}
 
 pub fn World.sea(self) -> Sea { Sea(@width, @height, @seconds) }
 
