@@ -362,3 +362,10 @@ test "a held chamber keeps its place in the window, however the window changes" 
     expect (world.sea().to_window(world.colony.joints[held].at) - finger).length() < 0.001
   }
 }
+
+test "no shoal comes while a visitor holds the stem" {
+  var world = in_clear_water()
+  _ = world.press_stem(1, 13)
+  world.run(41)
+  expect world.plankton.prey.all(prey => prey.flavor == :copepod)
+}
