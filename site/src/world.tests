@@ -369,3 +369,23 @@ test "no shoal comes while a visitor holds the stem" {
   world.run(41)
   expect world.plankton.prey.all(prey => prey.flavor == :copepod)
 }
+
+type Presence = on_stem | on_water | pinching_key | feeding_key
+
+test "whatever a visitor does, the next shoal comes forty seconds after they've stopped" {
+  presence = each(Presence.all)
+  var world = in_clear_water()
+  match presence {
+    :on_stem => _ = world.press_stem(1, 13)
+    :on_water => world.press(1, vec2(0.5, 0.8), :copepod)
+    :pinching_key => world.toggle_neck_pinch()
+    :feeding_key => world.feed_next_mouth(:copepod)
+  }
+
+  for second in 1..=90 {
+    world.run(1)
+    expect world.plankton.prey.any(prey => prey.flavor != :copepod) == (second == 90)
+    if presence == :feeding_key and second <= 50 { world.feed_next_mouth(:copepod) }
+    if second == 50 { world.lift_all() }
+  }
+}
