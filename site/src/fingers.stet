@@ -65,6 +65,8 @@ pub fn Fingers.lift(edit self, id: Int) {
   _ = @down.swap_remove(id)
 }
 
+pub fn Fingers.is_empty(self) -> Bool { @down.is_empty() }
+
 pub fn Fingers.is_down(self, id: Int) -> Bool { @down.has(id) }
 
 pub fn Fingers.pinches(self) -> List<Pinch> {

@@ -104,9 +104,11 @@ fn Plankton.cut_off(self, colony: Colony) -> List<Int> {
 // The lures bring wild copepods, so the colony gets by when there are no visitors. They stay away
 // from a mouth that has enough food near it, which is more if it hears a stronger call.
 fn Plankton.answer_lures(edit self, colony: Colony, cut_off: [Int], seconds: F32) {
+  // The other mouths make up for those that are cut off, since one may be left with ten bells.
+  burden = F32(colony.tentacles.size) / F32(colony.tentacles.size - cut_off.size)
   for number, tentacle in colony.tentacles {
     if cut_off.has(number) { continue }
-    enough = (colony.looks[tentacle.mouth].signal - 0.3) * 11
+    enough = (colony.looks[tentacle.mouth].signal - 0.3) * 11 * burden
     if @chance() < seconds and F32(@food_near(tentacle, colony)) < enough {
       @release(tentacle.point_at(12) + direction(@chance() * tau) * 15, :copepod, is_wild: true)
     }

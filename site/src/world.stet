@@ -70,8 +70,11 @@ pub fn World.step(edit self) {
 
   @seconds += step_seconds
   (sea, seconds) = (@sea(), F32(step_seconds))
-  @idle_steps += 1
-  if @idle_steps % steps_between_shoals == 0 { @plankton.send_shoal(sea) }
+  @idle_steps = if @fingers.is_empty() { @idle_steps + 1 } else { 0 }
+  if @idle_steps == steps_between_shoals {
+    @idle_steps = 0
+    @plankton.send_shoal(sea)
+  }
 
   @fingers.step(edit @plankton, seconds)
   @plankton.step(edit @colony, sea, seconds)
