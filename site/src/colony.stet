@@ -11,7 +11,7 @@ import ./pose { Joint }
 import ./sea { Sea }
 import ./stem { Stem }
 import ./tentacle { Tentacle }
-import ./waves { Waves, has_moved_fairly }
+import ./waves { Waves, has_lost_nothing, has_moved_fairly }
 
 const beats_per_second = 4
 const meals_per_medusa = 2
@@ -57,6 +57,7 @@ pub fn Colony.step(edit self, pinches: [Pinch], sea: Sea, seconds: F32) {
   }
 
   claim has_moved_fairly(old @gut, @gut)
+  claim has_lost_nothing(old @gut, @gut)
 
   @gut.pinch(pinches.map(pinch => pinch.chamber))
   @phase += seconds * beats_per_second

@@ -40,6 +40,18 @@ pub spec fn has_moved_fairly(before: Gut, after: Gut) -> Bool {
   }
 }
 
+// Each morsel is still in the gut, or else the body in its chamber has had a meal, and nothing that
+// was counted has been forgotten. A Gut's own claims can't say this, since it could be replaced.
+pub spec fn has_lost_nothing(before: Gut, after: Gut) -> Bool {
+  after.swallowed >= before.swallowed
+    and after.digested.size >= before.digested.size
+    and every at, was in before.digested { after.digested[at] >= was }
+    and every was in before.morsels {
+      after.digested[was.chamber] > before.digested[was.chamber]
+        or any morsel in after.morsels { morsel.id == was.id }
+    }
+}
+
 pub fn Waves.beat(edit self, edit gut: Gut) {
   claim gut.swallowed == old gut.swallowed and gut.chambers.size == old gut.chambers.size
   claim every at, was in old gut.chambers {
@@ -57,6 +69,7 @@ pub fn Waves.beat(edit self, edit gut: Gut) {
   }
 
   claim every at, was in old gut.digested { gut.digested[at] == was + eaten_at(@last.meals, at) }
+  claim has_lost_nothing(old gut, gut)
 
   // A morsel stays where it was, or goes by just one of the beat's squeezes.
   claim every morsel in gut.morsels {

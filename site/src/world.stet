@@ -7,7 +7,7 @@ import ./gut { Flavor }
 import ./plankton { Plankton }
 import ./sea { Sea }
 import ./tour { Tag }
-import ./waves { has_moved_fairly }
+import ./waves { has_lost_nothing, has_moved_fairly }
 
 pub const step_seconds = 1.0 / 60.0
 
@@ -67,6 +67,7 @@ pub fn World.step(edit self) {
   }
 
   claim has_moved_fairly(old @colony.gut, @colony.gut)
+  claim has_lost_nothing(old @colony.gut, @colony.gut)
 
   @seconds += step_seconds
   (sea, seconds) = (@sea(), F32(step_seconds))
