@@ -9,6 +9,16 @@ fn one_beat_later(take gut: Gut) -> Gut {
 
 spec fn eaten_at(meals: [Morsel], at: Size) -> Int { meals.count(meal => meal.chamber == at) }
 
+spec fn meals_due(gut: Gut, at: Size) -> Int {
+  require at < gut.chambers.size
+
+  if gut.chambers[at].body is some(body) and body.hunger >= 300 and gut.load(at) > 0 {
+    1
+  } else {
+    0
+  }
+}
+
 // Each morsel is where it was, or has gone by just one of these squeezes.
 spec fn went_by(squeezes: [Squeeze], before: [Morsel], after: [Morsel]) -> Bool {
   after.size == before.size and every index, was in before {

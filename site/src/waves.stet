@@ -71,6 +71,11 @@ pub fn Waves.beat(edit self, edit gut: Gut) {
   claim every at, was in old gut.digested { gut.digested[at] == was + eaten_at(@last.meals, at) }
   claim has_lost_nothing(old gut, gut)
 
+  // A body that has room for a meal, and food in its chamber, eats one morsel.
+  claim every at in 0..gut.chambers.size {
+    eaten_at(@last.meals, at) == meals_due(one_beat_later(old gut), at)
+  }
+
   // A morsel stays where it was, or goes by just one of the beat's squeezes.
   claim every morsel in gut.morsels {
     any was in old gut.morsels {
@@ -149,8 +154,22 @@ fn digest_all(edit gut: Gut) -> List<Morsel> {
     gut.load(at) == (old gut).load(at) - eaten_at(result, at)
   }
 
+  claim every at in 0..gut.chambers.size { eaten_at(result, at) == meals_due(old gut, at) }
+
   var meals = List<Morsel>()
   for at in 0..gut.chambers.size {
+    invariant every other in 0..gut.chambers.size {
+      gut.load(other) == (old gut).load(other) - eaten_at(meals, other)
+    }
+
+    invariant every later in at..gut.chambers.size {
+      eaten_at(meals, later) == 0 and gut.chambers[later] == (old gut.chambers)[later]
+    }
+
+    invariant every earlier in 0..at { eaten_at(meals, earlier) == meals_due(old gut, earlier) }
+
+    prove meals_due(gut, at) == meals_due(old gut, at)
+
     if gut.digest(at) is some(morsel) { meals.push(morsel) }
   }
 
