@@ -33,6 +33,12 @@ pub type World {
 }
   // No touch or key reaches the gut except by way of a step.
   claim every pub method except [step] { identical(@colony.gut, old @colony.gut) }
+  // Time, a drag or a new size of window never takes a finger off the glass, or puts one on it.
+  claim every pub method except [press, lift, lift_all, feed_next_mouth, toggle_neck_pinch] {
+    every finger: Int {
+      @fingers.gesture_of(finger) == (old @fingers).gesture_of(finger)
+    }
+  }
 
 // The size is the picture's, in pixels.
 pub fn World.new(width: Int, height: Int) -> World {
@@ -84,6 +90,8 @@ pub fn World.step(edit self) {
 
 // `uv` runs from (0, 0) to (1, 1) across the window.
 pub fn World.press(edit self, finger: Int, uv: Vec2, flavor: Flavor) {
+  claim @fingers.gesture_of(finger) is not none and @fingers.keep_others(old @fingers, finger)
+
   @idle_steps = 0
   at = @sea().from_window(uv)
   match @colony.chamber_under(at) {
@@ -110,6 +118,8 @@ pub fn World.lift_all(edit self) {
 }
 
 pub fn World.feed_next_mouth(edit self, flavor: Flavor) {
+  claim @fingers.gesture_of(feeding_key) is none and @fingers.keep_others(old @fingers, feeding_key)
+
   @idle_steps = 0
   @next_mouth = (@next_mouth + 1) % @colony.tentacles.size
   @fingers.sprinkle(feeding_key, @colony.tentacles[@next_mouth].point_at(6), flavor, edit @plankton)
@@ -117,6 +127,9 @@ pub fn World.feed_next_mouth(edit self, flavor: Flavor) {
 }
 
 pub fn World.toggle_neck_pinch(edit self) {
+  claim @fingers.is_down(pinching_key) != old @fingers.is_down(pinching_key)
+  claim @fingers.keep_others(old @fingers, pinching_key)
+
   neck = @colony.stem_chambers()[neck_rank]
   if @fingers.is_down(pinching_key) {
     @fingers.lift(pinching_key)
