@@ -122,7 +122,8 @@ pub fn Colony.stem_chambers(self) -> List<Int> {
 
 // The chamber that a finger here would pinch.
 pub fn Colony.chamber_under(self, finger: Vec2) -> Size? {
-  nearest = try @stem_chambers().min_by(at => (@joints[at].at - finger).length())
+  nearest = @stem_chambers().min_by(at => (@joints[at].at - finger).length())
+    else panic("a colony has a stem")
   if (@joints[nearest].at - finger).length() < pinching_distance { nearest } else { none }
 }
 

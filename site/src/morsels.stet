@@ -32,8 +32,8 @@ pub fn Morsels.follow(edit self, gut: Gut, joints: [Joint], seconds: F32) {
 
 // Morsels tumble around the middle of their chamber, so that each one in a crowd can be seen.
 pub fn Morsels.seen(self, gut: Gut, joints: [Joint], time: F32) -> List<Seen> {
-  gut.morsels.filter_map(morsel => {
-    slide = try @slides.get(morsel.id)
+  gut.morsels.map(morsel => {
+    slide = @slides.get(morsel.id) else panic("each step ends by following every morsel")
     tumble = direction(F32(morsel.id % 21) * 2.4 + time * 1.5) * 0.55
     Seen { at: joints[slide.chamber].at + slide.lag + tumble, color: color_of(morsel.flavor) }
   })
