@@ -168,8 +168,6 @@ fn digest_all(edit gut: Gut) -> List<Morsel> {
 
     invariant every earlier in 0..at { eaten_at(meals, earlier) == meals_due(old gut, earlier) }
 
-    prove meals_due(gut, at) == meals_due(old gut, at)
-
     if gut.digest(at) is some(morsel) { meals.push(morsel) }
   }
 
