@@ -7,7 +7,7 @@ to chamber, toward whoever is hungriest.
 - **Tap or hold the water** to drop food. There are three kinds, and each body takes the color of
   its last meal, so you can see where yours went.
 - **Hold the stem** to pinch it shut. The bells beyond fade while their share queues up behind your
-  finger, and light up one by one when you let go. You can drag it too, with several fingers at once.
+  finger, and light up one by one when you let go. Several fingers can pinch at once, and drag it.
 - **Watch the stem.** Arrowheads point to each chamber's hungrier side, and the walls turn violet
   where the hunger signal is strong. Red rays mark waves that have met head-on and stalled.
 - **Stay a while.** The colony grows from five mouths to eight, and spare food ripens its buds into
@@ -19,7 +19,28 @@ On a keyboard, F feeds a mouth, and P pinches the neck or lets it go.
     stet prove   # proves the claims
     stet test    # runs the tests, some of them in Chromium
 
+## Questions for the owner
+
+- **Which side of a pinch is "beyond",** when there are mouths on both? Here it's the far side from
+  the mouth that last swallowed a visitor's food, or from the fifth until one has. It could always
+  be the float's side instead.
+- **Should every meeting of waves stall?** Here one that has stalled goes first at its next meeting,
+  and the other waits with no red rays. If they stalled every time, they could jam for good.
+- **Who wins a tug of war?** The stem doesn't stretch, so one finger can drag it out from under
+  another, whose pinch then holds from afar until it lifts. That pinch could slip off instead.
+- **Does the keyboard need to do all that a finger can?** It can't pinch anywhere but the neck, drag,
+  or drop food in open water, and F takes the mouths in turn. No touch lets go of P's pinch.
+- **May the bells fade when nobody's there?** On about a third of screens the placard says that
+  they have, for up to ten seconds, some half a minute after loading. Later that's rare. More wild
+  food would stop it, and make a visitor's matter less.
+
 ## Its rules
+
+- Wild food shuns the mouths beyond a pinch, and the others lure more. A visitor's food goes to any
+  mouth, so someone who feeds both sides keeps both lit.
+- A shoal comes by every forty seconds, counted from when the last finger lifted.
+- Food lasts forty seconds in the water, which holds 200 prey. When it's full, new food takes the
+  place of some in the thickest patch.
 
 These are **proved** of the gut (gut.stet and canal.stet):
 
@@ -33,13 +54,13 @@ These are **proved** of the gut (gut.stet and canal.stet):
   Time, squeezes and meals never make a pinch or undo one.
 - As a beat begins, each body that has room for a meal calls as loudly as it's hungry, and each
   chamber's signal is the strongest call that reaches it. A call fades with distance, and a pinch
-  halves it. Wherever a call is heard, going up the signal leads to a body that has room for a meal.
-  The signal then stands until the next beat, even if that body eats.
+  halves it, even its own body's. Wherever a call is heard, going up the signal leads to a body that
+  has room for a meal. The signal then stands until the next beat, even if that body eats.
 
 These are **proved** of a whole beat (waves.stet):
 
 - A morsel moves one chamber at most, and never into a pinch or out of one. It leaves the gut only
-  as a meal.
+  as a meal. Each body that has room for a meal, and food in its chamber, eats one morsel.
 - A chamber tries to squeeze only into an open neighbor on its hungrier side. One that isn't shut,
   and has food that it isn't eating, does try, if that side is open and empty, isn't a mouth, and
   wasn't just squeezed into. When it tries in other cases is only tested.
@@ -49,10 +70,12 @@ These are **proved** of a whole beat (waves.stet):
 
 These are **proved** of each step that the page takes (world.stet, colony.stet and fingers.stet):
 
-- The chambers that are pinched are just those that fingers hold, and no morsel jumps a chamber or
-  gets past one of them. Finding the chamber under a finger is only tested.
-- A finger that lifts holds nothing, and the others keep their hold. That its food stops is only
-  tested.
+- Of the chambers that the step began with, just those that fingers hold are pinched. Finding the
+  chamber under a finger is only tested.
+- Of the morsels that it began with, none jumps a chamber or gets past a pinch, and none is gone
+  unless the body in its chamber has eaten. No count of morsels swallowed or digested goes down.
+- A finger that lifts holds nothing, and no touch or key changes what another finger is doing. That
+  a lifted finger's food stops is only tested.
 - The tally's numbers add up (report.stet). Showing them is only tested.
 
 The proofs are about calls that return. An index or a sum that the compiler can't prove safe is
@@ -60,16 +83,19 @@ The proofs are about calls that return. An index or a sum that the compiler can'
 
 These are **only tested**:
 
-- Beats come, and hungry bodies eat at each. Mouths send waves even when they're empty, and a
-  chamber stays clenched for a while after it squeezes or stalls.
+- Beats come. Mouths send waves even when they're empty, and a chamber stays clenched for a while
+  after it squeezes or stalls.
 - Once feeding stops and the stem is let go, every morsel is digested in the end.
-- The bells beyond a pinch fade and recover, in a young colony and in a full-grown one.
+- The bells beyond a pinch fade and recover, all along a young stem and a full-grown one.
+- A crowd's food gets to the mouths, and doesn't push out one visitor's.
+- The buttons work while others touch the glass, and no touch scrolls or zooms the page.
 - A touch that's cancelled, or a window that loses the focus, lets go of the stem and stops the food.
-- The colony stays in the tank, grows and releases medusae.
+- The colony grows and releases medusae. Unless it's held or was lately dragged, its chambers stay
+  in a window of any shape, though a body's tip or a tentacle may cross the edge.
 - It doesn't starve when it's left alone, since a mouth that hears a strong call, and has little food
   near it, lures wild copepods. That's tried for five minutes on a young colony, and for seven on a
-  full-grown one, on three shapes of screen. The bells do dim now and then, most of all in the first
-  minute.
+  full-grown one, on three shapes of screen. Over hours, a body may reach starvation for a
+  moment.
 - What's drawn, and what the placard says. The tests look in the picture for each kind of body, and
   for morsels, prey, squeezes, stalls and pinches. They use a software GPU, and the page hasn't been
   run on a real one.
