@@ -6,10 +6,13 @@ to chamber, toward whoever is hungriest.
 
 - **Tap or hold the water** to drop food. There are three kinds, and each body takes the color of
   its last meal, so you can see where yours went.
+- **Follow your morsel.** It wears a number and leaves a trail, and its card says how it's getting
+  on, and who ate it. Three can be followed at once.
 - **Hold the stem** to pinch it shut. The bells beyond fade while their share queues up behind your
   finger, and light up one by one when you let go. Several fingers can pinch at once, and drag it.
 - **Watch the stem.** Arrowheads point to each chamber's hungrier side, and the walls turn violet
-  where the hunger signal is strong. Red rays mark waves that have met head-on and stalled.
+  where the hunger signal is strong. Red rays mark waves that have met head-on and stalled. A small
+  key shows all three.
 - **Stay a while.** The colony grows from five mouths to eight, and spare food ripens its buds into
   little jellyfish. Left alone, it lives on wild plankton.
 
@@ -19,28 +22,43 @@ On a keyboard, F feeds a mouth, and P pinches the neck or lets it go.
     stet prove   # proves the claims
     stet test    # runs the tests, some of them in Chromium
 
-## Questions for the owner
-
-- **Which side of a pinch is "beyond",** when there are mouths on both? Here it's the far side from
-  the mouth that last swallowed a visitor's food, or from the fifth until one has. It could always
-  be the float's side instead.
-- **Should every meeting of waves stall?** Here one that has stalled goes first at its next meeting,
-  and the other waits with no red rays. If they stalled every time, they could jam for good.
-- **Who wins a tug of war?** The stem doesn't stretch, so one finger can drag it out from under
-  another, whose pinch then holds from afar until it lifts. That pinch could slip off instead.
-- **Does the keyboard need to do all that a finger can?** It can't pinch anywhere but the neck, drag,
-  or drop food in open water, and F takes the mouths in turn. No touch lets go of P's pinch.
-- **May the bells fade when nobody's there?** On about a third of screens the placard says that
-  they have, for up to ten seconds, some half a minute after loading. Later that's rare. More wild
-  food would stop it, and make a visitor's matter less.
-
 ## Its rules
 
-- Wild food shuns the mouths beyond a pinch, and the others lure more. A visitor's food goes to any
-  mouth, so someone who feeds both sides keeps both lit.
+- "Beyond" a pinch is the far side from the mouth that last swallowed a visitor's food, or from the
+  fifth until one has. Wild food shuns the mouths there, and the others lure more. A visitor's food
+  goes to any mouth, so someone who feeds both sides keeps both lit.
+- A wave that has stalled goes first at its next meeting, and the other waits with no red rays, so
+  they can't jam for good.
+- The stem doesn't stretch. One finger can drag it out from under another, whose pinch then holds
+  from afar until it lifts.
+- F takes the mouths in turn, and P pinches only the neck. No touch lets go of P's pinch.
+- The bells may fade when nobody's there, mostly for a few seconds in the first minute. More wild
+  food would make a visitor's matter less.
 - A shoal comes by every forty seconds, counted from when the last finger lifted.
 - Food lasts forty seconds in the water, which holds 200 prey. When it's full, new food takes the
   place of some in the thickest patch.
+
+### Trips
+
+- A touch on the water, or F, starts a trip. It takes the lowest free number of 1, 2 and 3, or else
+  that of the trip that ended earliest, the lowest in a tie. If all three are under way, it only
+  feeds.
+- The six prey that the touch drops at once are marked, until the first to be swallowed becomes the
+  trip's morsel. That wears the number, and leaves a trail. Each move that it makes is one squeeze.
+- Under way, the card says the first of these that's true: it isn't swallowed yet, its chamber or
+  the hungrier side is pinched, its chamber is waiting after a stall, the hungrier side is full, its
+  chamber hears no call, or it's heading for the hungriest. A chamber waits after a stall until it
+  has squeezed, which may be after the red rays have gone.
+- A trip ends when its morsel is digested, or all six prey have vanished, and in no other way. The
+  body that ate it wears the number, or else the medusa that this meal let go. Eight seconds after
+  the end, the card, the trail and the number go.
+- **A card never lies.** Its morsel came from its own touch and is on no other card, its count is
+  that morsel's moves, and the body that it names digested it.
+- **Following only watches.** It changes where no prey or morsel goes.
+- Touches pass through cards, which overlap no other words or buttons. The roaming label stays away
+  while any card is up, and keeps off the big bells.
+
+## What's proved, and what's tested
 
 These are **proved** of the gut (gut.stet and canal.stet):
 
