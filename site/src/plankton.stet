@@ -5,7 +5,7 @@ import random { Rng }
 import shading { Vec2, direction, floor, sin, smoothstep, vec2 }
 import ./anatomy { first_groups }
 import ./colony { Colony }
-import ./gut { Flavor }
+import ./gut { Flavor, Morsel }
 import ./look { color_of }
 import ./marks { Marks }
 import ./sea { Sea }
@@ -26,7 +26,9 @@ const near_chambers = 8
 // `along` counts a tentacle's links from the lips.
 data Hook { tentacle: Size, along: F32 }
 
+// Prey are numbered in the order that they were released.
 pub type Prey {
+  pub readonly id: Size,
   pub readonly at: Vec2,
   pub readonly flavor: Flavor,
   is_wild: Bool,
@@ -36,10 +38,15 @@ pub type Prey {
   hook: Hook? = none,
 }
 
+// The prey with this id went down a mouth, and became this morsel.
+pub data Swallow { prey: Size, morsel: Morsel }
+
 // `last_fed` is the tentacle whose mouth last swallowed a visitor's food. It starts as the young
-// colony's hindmost.
+// colony's hindmost. `swallows` has those of the last step, in order.
 pub type Plankton {
   pub readonly prey: List<Prey> = [],
+  pub readonly released: Size = 0,
+  pub readonly swallows: List<Swallow> = [],
   last_fed: Size = first_groups - 1,
   rng: Rng = random.new(1),
 }
@@ -50,7 +57,8 @@ pub fn Plankton.release(edit self, at: Vec2, flavor: Flavor, is_wild: Bool = fal
   if @prey.size == most_prey { @make_room() }
   velocity = direction(@chance() * tau) * (3 + @chance() * 7)
   phase = @chance() * tau
-  @prey.push(Prey { at, flavor, is_wild, velocity, phase })
+  @prey.push(Prey { id: @released, at, flavor, is_wild, velocity, phase })
+  @released += 1
 }
 
 // The thickest patch gives up a prey, so that a crowd's food can't push out one visitor's. That's
@@ -152,6 +160,7 @@ fn Prey.nearest_hook(self, tentacles: [Tentacle], cut_off: [Int]) -> Hook {
 
 // The prey on each tentacle queue up a link apart, and the first is offered to the mouth.
 fn Plankton.reel_in(edit self, edit colony: Colony, seconds: F32) {
+  @swallows.clear()
   var queued = List.filled(colony.tentacles.size, 0)
   var uneaten = @prey.filter(prey => prey.hook is none)
   for prey in @prey.sorted_by(prey => prey.hook?.along else 0) {
@@ -163,6 +172,8 @@ fn Plankton.reel_in(edit self, edit colony: Colony, seconds: F32) {
     mouth = colony.tentacles[hook.tentacle].mouth
     if along < 6 { colony.tempt(mouth) }
     if along == 0 and colony.swallow(mouth, prey.flavor) {
+      morsel = colony.gut.morsels.last() else panic("it has just been swallowed")
+      @swallows.push(Swallow { prey: prey.id, morsel })
       if not prey.is_wild { @last_fed = hook.tentacle }
       continue
     }

@@ -25,3 +25,23 @@ test "in crowded water, new food takes the place of older food" {
   expect plankton.prey.size == 200
   expect plankton.prey.count(prey => prey.flavor == :firefly) == 5
 }
+
+test "each step tells which prey were swallowed in it, and the morsels that they became" {
+  sea = Sea(160, 100, 0.0)
+  var colony = Colony(sea), plankton = Plankton(), swallows = List<Swallow>()
+  (near, far) = (copy colony.tentacles[1], copy colony.tentacles[4])
+  plankton.release(far.point_at(20), :krill)
+  plankton.release(near.point_at(0), :firefly)
+  for _ in 0..20 * 60 {
+    plankton.step(edit colony, sea, 1.0 / 60.0)
+    colony.step([], sea, 1.0 / 60.0)
+    swallows.extend(plankton.swallows)
+  }
+
+  expect swallows.map(swallow => swallow.morsel.id)
+    == List.filled_by(colony.gut.swallowed, id => id)
+  dropped =
+    swallows.filter(swallow => swallow.morsel.flavor != :copepod).sorted_by(swallow => swallow.prey)
+  expect dropped.map(swallow => (swallow.prey, swallow.morsel.flavor, swallow.morsel.chamber))
+    == [(0, :krill, far.mouth), (1, :firefly, near.mouth)]
+}
