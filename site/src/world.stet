@@ -7,6 +7,8 @@ import ./gut { Flavor }
 import ./plankton { Plankton }
 import ./sea { Sea }
 import ./tour { Tag }
+import ./trip { Handful }
+import ./trips { Trips }
 import ./waves { has_lost_nothing, has_moved_fairly }
 
 pub const step_seconds = 1.0 / 60.0
@@ -25,6 +27,7 @@ pub type World {
   pub readonly colony: Colony,
   pub readonly plankton: Plankton = Plankton(),
   pub readonly fingers: Fingers = Fingers(),
+  pub readonly trips: Trips = Trips(),
   width: Int,
   height: Int,
   seconds: F64 = 0.0,
@@ -86,6 +89,7 @@ pub fn World.step(edit self) {
   @fingers.step(edit @plankton, seconds)
   @plankton.step(edit @colony, sea, seconds)
   @colony.step(@fingers.pinches(), sea, seconds)
+  @trips.follow(@plankton, @colony.gut)
 }
 
 // `uv` runs from (0, 0) to (1, 1) across the window.
@@ -96,8 +100,14 @@ pub fn World.press(edit self, finger: Int, uv: Vec2, flavor: Flavor) {
   at = @sea().from_window(uv)
   match @colony.chamber_under(at) {
     some(chamber) => @fingers.pinch(finger, at, chamber)
-    none => @fingers.sprinkle(finger, at, flavor, edit @plankton)
+    none => @sprinkle(finger, at, flavor)
   }
+}
+
+fn World.sprinkle(edit self, finger: Int, at: Vec2, flavor: Flavor) {
+  first = @plankton.released
+  @fingers.sprinkle(finger, at, flavor, edit @plankton)
+  @trips.start(Handful { flavor, first, end: @plankton.released })
 }
 
 // A mouse can be dragged out of the window, but it can't take the colony with it.
@@ -122,7 +132,7 @@ pub fn World.feed_next_mouth(edit self, flavor: Flavor) {
 
   @idle_steps = 0
   @next_mouth = (@next_mouth + 1) % @colony.tentacles.size
-  @fingers.sprinkle(feeding_key, @colony.tentacles[@next_mouth].point_at(6), flavor, edit @plankton)
+  @sprinkle(feeding_key, @colony.tentacles[@next_mouth].point_at(6), flavor)
   @fingers.lift(feeding_key)
 }
 

@@ -1,0 +1,43 @@
+// Helps the tests of trips to handle a world, with no page.
+import shading { Vec2, vec2 }
+import ./gut { Flavor }
+import ./trip { Trip }
+import ./world { World }
+
+pub const middle = vec2(0.5, 0.5)
+pub const far_corner = vec2(0.03, 0.95)
+
+// The tank of 1600 by 900, this long after the colony appears.
+pub fn tank_at(seconds: F64) -> World {
+  var world = World(1600, 900)
+  run(edit world, seconds)
+  world
+}
+
+pub fn run(edit world: World, seconds: F64) {
+  for _ in 0..((seconds * 60.0).round().to_int() else panic("that's no time")) { world.step() }
+}
+
+pub fn run_until(edit world: World, has_happened: fn(World) -> Bool) {
+  for _ in 0..120 * 60 {
+    if has_happened(world) { return }
+    world.step()
+  }
+
+  panic("it hasn't happened in two minutes")
+}
+
+pub fn tap(edit world: World, uv: Vec2, flavor: Flavor = :krill) {
+  world.press(99, uv, flavor)
+  world.lift(99)
+}
+
+pub fn lips(world: World, mouth: Int) -> Vec2 {
+  world.sea().to_window(world.colony.tentacles[mouth].points[0])
+}
+
+pub fn numbers(world: World) -> List<Int> { world.trips.numbered().map(((number, _)) => number) }
+
+pub fn trip_of(world: World, number: Int) -> Trip {
+  world.trips.slots[number - 1] else panic("there's no trip {number}")
+}

@@ -1,0 +1,113 @@
+import shading { vec2 }
+import ./gut { Flavor }
+import ./tank { far_corner, lips, middle, numbers, run, run_until, tank_at, tap, trip_of }
+import ./world { World }
+
+fn marked(world: World, number: Int) -> Int {
+  trip = trip_of(world, number)
+  world.plankton.prey.count(prey => trip.marks_prey(prey.id))
+}
+
+test "a touch or F marks six prey, until the first of them is swallowed" {
+  var world = tank_at(20.0)
+  if each(false, true) { world.press(1, middle, :krill) } else { world.feed_next_mouth(:krill) }
+  while trip_of(world, 1).stage == :swimming {
+    expect marked(world, 1) == 6
+    world.step()
+  }
+
+  expect trip_of(world, 1).stage is :in_gut(_) and marked(world, 1) == 0
+}
+
+test "four fingers all drop food, and the first three get trips" {
+  var world = tank_at(20.0)
+  before = world.plankton.prey.size
+  for finger in 0..4 { world.press(finger, middle, Flavor.all[finger % 3]) }
+  expect world.plankton.prey.size == before + 24
+  expect world.trips.numbered().map(((number, trip)) => (number, trip.food.flavor))
+    == [(1, :copepod), (2, :krill), (3, :firefly)]
+}
+
+test "a new trip takes the number of the one that ended earliest, and the others keep their time" {
+  // Trip 2 is still under way if it's fed to the first mouth, and otherwise ends second.
+  second = each(0, 3)
+  var world = tank_at(5.0)
+  for mouth in [0, second, 1, 2] { tap(edit world, lips(world, mouth)) }
+  run_until(edit world, later => trip_of(later, 3).has_ended())
+  for _ in 0..2 * 60 {
+    expect not trip_of(world, 1).has_ended()
+    world.step()
+  }
+
+  run(edit world, 1.0)
+  expect world.trips.numbered().map(((_, trip)) => trip.has_ended()) == [true, second == 3, true]
+
+  tap(edit world, far_corner, flavor: :firefly)
+  expect trip_of(world, 3).food.flavor == :firefly and trip_of(world, 3).trail.is_empty()
+  for _ in 1..7 * 60 { world.step() }
+  expect trip_of(world, 1).has_ended()
+  world.step()
+  expect not numbers(world).has(1)
+}
+
+test "a free number is taken before that of a trip that has ended, the lowest first" {
+  var world = tank_at(20.0)
+  tap(edit world, middle)
+  run_until(edit world, later => trip_of(later, 1).has_ended())
+  tap(edit world, middle)
+  expect numbers(world) == [1, 2] and trip_of(world, 1).has_ended()
+  run(edit world, 8.0)
+  expect numbers(world) == [2]
+  tap(edit world, middle)
+  expect numbers(world) == [1, 2]
+}
+
+test "there's never a trip with nobody there, or with only a pinch" {
+  set_time_limit(120s)
+  var world = tank_at(0.0)
+  if each(false, true) {
+    world.press(1, world.sea().to_window(world.colony.joints[24].at), :krill)
+  }
+
+  for _ in 0..300 * 60 {
+    world.step()
+    expect numbers(world).is_empty()
+  }
+
+  expect world.colony.gut.digested.sum() > 200
+}
+
+test "a finger that's held on the water for a minute starts one trip" {
+  set_time_limit(120s)
+  var world = tank_at(20.0)
+  world.press(1, middle, :krill)
+  food = trip_of(world, 1).food
+  for _ in 0..60 * 60 {
+    world.step()
+    expect world.trips.numbered().all(((number, trip)) => number == 1 and trip.food == food)
+  }
+}
+
+test "a trip whose prey are all crowded out gets away" {
+  var world = tank_at(20.0)
+  tap(edit world, far_corner)
+  world.step()
+  for _ in 0..40 { tap(edit world, far_corner) }
+  world.step()
+  expect trip_of(world, 1).stage == :got_away and trip_of(world, 2).stage == :swimming
+}
+
+test "a trip goes on through lifting, growth, dragging and resizing" {
+  var world = tank_at(20.0)
+  world.toggle_neck_pinch()
+  run(edit world, 5.0)
+  tap(edit world, lips(world, 0))
+  size = world.colony.joints.size
+  world.press(1, world.sea().to_window(world.colony.joints[0].at), :firefly)
+  world.drag(1, vec2(0.2, 0.8))
+  world.resize(390, 844)
+  run_until(edit world, later => later.colony.joints.size > size and trip_of(later, 1).squeezes > 0)
+  world.lift_all()
+  expect numbers(world) == [1] and trip_of(world, 1).stage is :in_gut(_)
+  run_until(edit world, later => trip_of(later, 1).stage is :eaten(_))
+}
