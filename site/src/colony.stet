@@ -28,7 +28,7 @@ pub type Colony {
   pub readonly looks: List<Look>,
   pub readonly tentacles: List<Tentacle> = [],
   pub readonly medusae: List<Medusa> = [],
-  waves: Waves = Waves(),
+  pub readonly waves: Waves = Waves(),
   morsels: Morsels = Morsels(),
   stem: Stem = Stem(),
   phase: F32 = 0,
@@ -138,6 +138,11 @@ pub fn Colony.bell_vigor(self) -> F32 {
 }
 
 pub fn Colony.seen_morsels(self, sea: Sea) -> List<Seen> { @morsels.seen(@gut, @joints, sea.time) }
+
+// The medusa that this very meal let go, for as long as it lives.
+pub fn Colony.medusa_from(self, meal: Morsel) -> Medusa? {
+  @medusae.first_where(medusa => medusa.meal == meal.id)
+}
 
 // Makes a mouth gape for the food that's coming.
 pub fn Colony.tempt(edit self, mouth: Size) { @looks[mouth].is_tempted = true }

@@ -12,13 +12,14 @@ const life_seconds = 50
 const threads = 6
 const thread_links = 9
 
-// `course` is the angle that it sets out at.
-pub type Medusa { pub readonly at: Vec2, look: Look, course: F32, phase: F32, age: F32 = 0 }
+// `meal` is the id of the morsel that ripened it, and `course` is the angle that it sets out at.
+pub type Medusa { pub readonly at: Vec2, pub readonly meal: Size, look: Look, course: F32, phase: F32, age: F32 = 0 }
 
 // A medusa has the color of the meal that ripened it.
 pub fn Medusa.new(bud: Joint, meal: Morsel) -> Medusa {
   Medusa {
     at: bud.at + bud.heading * 2,
+    meal: meal.id,
     look: Look { tint: color_of(meal.flavor) },
     course: (random(meal.id) * 2 - 1.5) * pi,
     phase: random(-meal.id) * 2 * pi,

@@ -1,6 +1,7 @@
 // Everything in the tank. It's all kept on the CPU, so the colony outlives a lost GPU.
 import shading { Vec2, saturate, vec2 }
 import ./anatomy { neck_rank }
+import ./card { Card }
 import ./colony { Colony }
 import ./fingers { Fingers }
 import ./gut { Flavor }
@@ -67,6 +68,10 @@ pub fn World.resize(edit self, width: Int, height: Int) {
 pub fn World.sea(self) -> Sea { Sea(@width, @height, @seconds) }
 
 pub fn World.tag(self) -> Tag? { tour.tag_at(@colony, @seconds - head_start_seconds) }
+
+pub fn World.cards(self) -> List<Card> {
+  @trips.numbered().map(((number, trip)) => Card(number, trip, @colony))
+}
 
 pub fn World.step(edit self) {
   // A chamber is pinched just when some finger holds it.
