@@ -1,5 +1,9 @@
+import random
+import shading { vec2 }
+import ./anatomy { plan }
+import ./gut { Gut }
 import ./report { Report }
-import ./tank { lips, middle, numbers, run, run_until, tank_at, tap, trip_of }
+import ./tank { jostle, lips, middle, numbers, run, run_until, tank_at, tap, trip_of }
 import ./world { World }
 
 fn says(world: World, number: Int) -> Text {
@@ -89,4 +93,113 @@ test "food at a mouth that stays full gets away after forty seconds" {
   }
 
   expect says(world, 2) == "It got away. 0"
+}
+
+// The slow way to follow a touch, which looks only at the gut. It works for a touch whose food is
+// the only food of its flavor.
+type Watcher { flavor: Flavor, morsel: Morsel? = none, path: List<Size> = [], ending: Text? = none }
+
+fn Watcher.watch(edit self, before: Gut, gut: Gut) {
+  if @ending is not none { return }
+  if @morsel is none {
+    first = gut.morsels.first_where(morsel => morsel.flavor == @flavor) else return
+    @morsel = first
+
+    // If it has left the mouth already, that's the next chamber along its branch.
+    @path.push(if plan[first.chamber].role == :mouth { first.chamber } else { first.chamber + 1 })
+  }
+
+  at = @path[@path.size - 1]
+  if gut.morsels.first_where(morsel => morsel.id == @morsel?.id) is some(morsel) {
+    if morsel.chamber != at { @path.push(morsel.chamber) }
+    return
+  }
+
+  expect gut.digested[at] == before.digested[at] + 1
+  @ending = match plan[at].role else panic("there's no body there") {
+    :bell => "A swimming bell ate it."
+    :shield => "A shield ate it."
+    :float => "The float ate it."
+    :bud if gut.digested[at] % 2 == 0 => "A bud ate it, and let a jellyfish go."
+    :bud => "A bud ate it."
+    :mouth => panic("a mouth has eaten")
+  }
+}
+
+fn Watcher.words(self, colony: Colony) -> Text {
+  if @ending is some(words) { return words }
+  at = @path.last() else return "Swimming to a mouth."
+  gut = colony.gut
+  side = List
+    .filled_by(gut.chambers.size, other => other)
+    .filter(other => plan[other].parent == at or plan[at].parent == other)
+    .filter(other => gut.chambers[other].signal > gut.chambers[at].signal)
+    .min_by(other => (-gut.chambers[other].signal, other))
+  rules = [
+    (gut.chambers[at].is_pinched or gut.chambers[side else at].is_pinched, "Stuck at a pinch."),
+    (colony.waves.stalled.has(at), "Two waves met head-on."),
+    (gut.morsels.count(morsel => side == morsel.chamber) == 3, "Waiting for room."),
+    (gut.chambers[at].signal == 0, "Nobody's hungry yet."),
+  ]
+  rules.first_where(rule => rule.0)?.1 else "Heading for the hungriest."
+}
+
+test "two visitors' cards agree with a slow watcher in a crowd" {
+  set_time_limit(600s)
+  var heard = Set<Text>(), has_gone_back = false
+  start = tank_at(25.0)
+  expect start.colony.gut.morsels.all(morsel => morsel.flavor == :copepod)
+  for seed in 0..40 {
+    var rng = random.new(seed), world = copy start
+    var watchers = [Watcher { flavor: :krill }, Watcher { flavor: :firefly }]
+    for watcher in watchers {
+      tap(edit world, vec2(F32(rng.float()), 0.97), flavor: watcher.flavor)
+    }
+
+    for tick in 0..45 * 60 {
+      if tick % 30 == 0 { jostle(edit world, edit rng) }
+      before = copy world.colony.gut
+      world.step()
+      for edit watcher in watchers {
+        watcher.watch(before, world.colony.gut)
+        card = world.cards().first_where(card => card.flavor == watcher.flavor) else {
+          expect watcher.morsel is none or watcher.ending is not none
+          continue
+        }
+
+        heard.add(card.words())
+        if card.news == :got_away {
+          expect watcher.morsel is none
+            and world.plankton.prey.all(prey => prey.flavor != watcher.flavor)
+        } else {
+          expect card.words() == watcher.words(world.colony)
+        }
+
+        trail = trip_of(world, card.number).trail
+        expect card.squeezes == max(watcher.path.size - 1, 0)
+          and Set.of(trail) == Set.of(watcher.path)
+        if trail.size < watcher.path.size { has_gone_back = true }
+      }
+    }
+  }
+
+  // That's every saying but the float's.
+  expect heard.size == 11 and has_gone_back
+}
+
+// The float seldom eats, so this takes many trips.
+test "a card names the float just when the float has eaten its morsel" {
+  set_time_limit(300s)
+  var world = tank_at(0.0)
+  for _ in 0..1200 {
+    if numbers(world).size < 3 { tap(edit world, lips(world, 0)) }
+    run(edit world, 1.0)
+    for card in world.cards() {
+      is_floats = trip_of(world, card.number).stage is :eaten(meal) and meal.chamber == 0
+      expect (card.words() == "The float ate it.") == is_floats
+      if is_floats { return }
+    }
+  }
+
+  panic("the float has had none in twenty minutes")
 }

@@ -1,4 +1,5 @@
 // Helps the tests of trips to handle a world, with no page.
+import random { Rng }
 import shading { Vec2, vec2 }
 import ./gut { Flavor }
 import ./trip { Trip }
@@ -40,4 +41,17 @@ pub fn numbers(world: World) -> List<Int> { world.trips.numbered().map(((number,
 
 pub fn trip_of(world: World, number: Int) -> Trip {
   world.trips.slots[number - 1] else panic("there's no trip {number}")
+}
+
+// Someone in a crowd does something. The crowd only ever drops copepods.
+pub fn jostle(edit world: World, edit rng: Rng) {
+  (finger, uv) = (rng.below(6), vec2(F32(rng.float()), F32(rng.float())))
+  joint = world.colony.joints[rng.below(world.colony.joints.size)]
+  match rng.below(12) {
+    0 => world.press(finger, world.sea().to_window(joint.at), :copepod)
+    1 => world.drag(finger, uv)
+    2..=3 => world.feed_next_mouth(:copepod)
+    4..=8 => world.press(finger, uv, :copepod)
+    else => world.lift(finger)
+  }
 }
