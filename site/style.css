@@ -32,7 +32,7 @@ main > header, main > footer {
 }
 
 main > header { top: 0; align-items: start; }
-main > footer { bottom: 0; align-items: end; }
+main > footer { bottom: 0; align-items: end; container-type: inline-size; }
 
 h1 { margin: 0; font: italic 400 1.7rem/1.2 Georgia, "Iowan Old Style", serif; letter-spacing: 0; }
 hgroup p, .keys, .tally dt { color: var(--faint); font-size: 0.8rem; }
@@ -53,6 +53,51 @@ hgroup p, .keys, .tally dt { color: var(--faint); font-size: 0.8rem; }
 }
 
 .tag span { color: var(--faint); }
+
+/* The cards lie along the bottom edge, where the colony's bodies seldom come. */
+.trips {
+  order: -1;
+  display: grid;
+  grid-template-columns: repeat(3, minmax(0, 15rem));
+  gap: 0.15rem 0.4rem;
+  width: 100%;
+  margin: 0;
+  padding: 0;
+}
+
+.trips li {
+  display: flex;
+  flex-wrap: wrap;
+  align-items: center;
+  align-self: end;
+  gap: 0 0.3rem;
+  margin: 0;
+  padding: 0.2rem 0.4rem;
+  border: 1px solid color-mix(in srgb, var(--trip) 55%, transparent);
+  border-radius: 0.6rem;
+  background: #05102899;
+  font-size: 0.8rem;
+  line-height: 1.35;
+}
+
+.trips b { width: 1.35em; border-radius: 50%; background: var(--trip); color: #020616; text-align: center; text-shadow: none; }
+.trips strong { color: var(--food); font-weight: normal; }
+.trips span { margin-left: auto; color: var(--faint); font-variant-numeric: tabular-nums; }
+.trips p { width: 100%; font-size: 0.85rem; }
+.trip-1 { --trip: #eeff66; grid-column: 1; }
+.trip-2 { --trip: #55fff0; grid-column: 2; }
+.trip-3 { --trip: #ffffff; grid-column: 3; }
+
+/* A wide window has less water below the colony, so there they share the buttons' row. The advice
+   moves up, unless there's room for it too. */
+@media (orientation: landscape) and (width > 40rem) {
+  footer > :has(+ .trips) { width: 100%; }
+  .trips { order: 0; flex: 1; margin-right: -1.5rem; }
+
+  @container (min-width: 85rem) {
+    footer > :has(+ .trips) { width: 29rem; margin-right: -1.5rem; }
+  }
+}
 
 /* The tally reads as a sum: swallowed = in the gut + digested. */
 .tally { display: flex; gap: 1.8rem; margin: 0; }
@@ -75,5 +120,10 @@ hgroup p, .keys, .tally dt { color: var(--faint); font-size: 0.8rem; }
 
 @media (max-width: 40rem) {
   main > header, main > footer { flex-direction: column; align-items: center; text-align: center; }
+  main > footer { gap: 0.2rem; padding: 0.5rem; }
   [role="status"] { font-size: 0.95rem; text-wrap: balance; }
+  .trips { grid-template-columns: 1fr; }
+  .trips li { grid-column: 1; padding: 0.05rem 0.4rem 0.05rem 0.1rem; }
+  .trips span { order: 1; }
+  .trips p { width: auto; }
 }

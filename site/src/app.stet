@@ -111,7 +111,7 @@ view Page() {
     ></canvas>
     if @tank is some(world) {
       if world.tag() is some(tag) { <Label tag={tag} uv={world.sea().to_window(tag.at)}/> }
-      <Placard report={Report(world.colony)} food={edit @food}/>
+      <Placard report={Report(world.colony)} cards={world.cards()} food={edit @food}/>
     }
     if @has_gpu == false { <p role="alert">"This page needs a browser with WebGPU."</p> }
   </main>

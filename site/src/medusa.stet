@@ -13,7 +13,14 @@ const threads = 6
 const thread_links = 9
 
 // `meal` is the id of the morsel that ripened it, and `course` is the angle that it sets out at.
-pub type Medusa { pub readonly at: Vec2, pub readonly meal: Size, look: Look, course: F32, phase: F32, age: F32 = 0 }
+pub type Medusa {
+  pub readonly at: Vec2,
+  pub readonly meal: Size,
+  look: Look,
+  course: F32,
+  phase: F32,
+  age: F32 = 0,
+}
 
 // A medusa has the color of the meal that ripened it.
 pub fn Medusa.new(bud: Joint, meal: Morsel) -> Medusa {

@@ -1,6 +1,7 @@
 // The words and buttons that lie over the tank.
 import shading { Vec2 }
 import widgets/shortcuts { KeyCaps }
+import ./card { Card }
 import ./gut { Flavor }
 import ./report { Report }
 import ./tour { Tag }
@@ -11,7 +12,7 @@ table name_of(flavor: Flavor) -> Str {
   :firefly => "Sea fireflies"
 }
 
-pub view Placard(report: Report, edit food: Flavor) {
+pub view Placard(report: Report, cards: [Card], edit food: Flavor) {
   <header>
     <hgroup>
       <h1>"One Long Stomach"</h1>
@@ -28,6 +29,11 @@ pub view Placard(report: Report, edit food: Flavor) {
       <p role="status">{report.mood.words}</p>
       <p class="keys"><KeyCaps keys="f"/>" feeds, and "<KeyCaps keys="p"/>" pinches or lets go."</p>
     </div>
+    if not cards.is_empty() {
+      <ul class="trips" aria-label="Followed food">
+        for card in cards { <TripCard card={card}/> }
+      </ul>
+    }
     <div class="segmented" role="group" aria-label="Food">
       for flavor in Flavor.all {
         // A touch makes no click while another finger is down, and a key makes only a click.
@@ -42,6 +48,15 @@ pub view Placard(report: Report, edit food: Flavor) {
       }
     </div>
   </footer>
+}
+
+view TripCard(card: Card) {
+  <li class="trip-{card.number}">
+    <b>"{card.number}"</b>
+    <strong class="food-{card.flavor.name}">{name_of(card.flavor)}</strong>
+    <span>{card.squeezes.with_noun("squeeze", "squeezes")}</span>
+    <p>{card.words()}</p>
+  </li>
 }
 
 // `uv` runs from (0, 0) to (1, 1) across the window.

@@ -74,3 +74,67 @@ test "a swipe that begins anywhere leaves the page still, and another visitor ca
     tab.finger_up(finger: 2)
   }
 }
+
+fn card(visit: Visit, number: Int) -> List<Text> { visit.tab.texts(css("li.trip-{number} *")) }
+
+test "a card shows its trip from the tap until eight seconds after the meal, in place of the label" {
+  set_time_limit(480s)
+  var visit = Visit(width: 800, height: 450, frames_per_second: 10)
+
+  // A visit begins with one frame gone.
+  visit.skip(19.9)
+  expect visit.tab.count(css(".tag")) == 1 and visit.tab.count(css("li")) == 0
+  visit.tap(vec2(0, 0))
+  visit.tab.click("Copepods")
+  expect card(visit, 1) == ["1", "Krill", "0 squeezes", "Swimming to a mouth."]
+  expect visit.tab.count(css(".tag")) == 0
+
+  visit.skip(15.5)
+  expect card(visit, 1) == ["1", "Krill", "40 squeezes", "A swimming bell ate it."]
+  expect visit.tab.texts(css("dd")) == ["78", "16", "62"]
+  visit.skip(7.9)
+  expect visit.tab.count(css(".tag")) == 0 and visit.tab.count(css("li")) == 1
+  visit.skip(0.1)
+  expect visit.tab.count(css(".tag")) == 1 and visit.tab.count(css(".trip-1")) == 0
+}
+
+test "a tap on a card drops food in the water behind it" {
+  set_time_limit(480s)
+  var visit = Visit()
+  visit.tap(vec2(0, 0))
+  visit.tab.click("Sea fireflies")
+  box = visit.tab.bounding_box(css("li"))
+  (x, y) = (box.x + box.width / 2.0, box.y + 2.0)
+  visit.tab.finger_down(css("html"), x, y)
+  visit.twin.press(1, vec2(F32(x) / 800, F32(y) / 500), :firefly)
+  visit.lift()
+  visit.watch(2)
+  expect card(visit, 2) == ["2", "Sea fireflies", "0 squeezes", "Swimming to a mouth."]
+  prey = visit.twin.plankton.prey.filter(prey => prey.flavor == :firefly).max_by(prey => prey.id)
+    else panic("nothing was dropped")
+  expect visit.color(prey.at).g > 200
+}
+
+test "with three cards up, all the words and buttons are whole and apart" {
+  set_time_limit(480s)
+  var visit = Visit()
+  tab = visit.tab
+  tab.set_gpu_drawing(false)
+  tab.click("Sea fireflies")
+  for _ in 0..4 { tab.press("f") }
+  for (width, height) in [(1280, 720), (390, 844), (844, 390), (320, 568), (1080, 1920)] {
+    tab.resize(width, height)
+    visit.skip(0.8)
+    boxes = tab.bounding_boxes(css(".trips li, hgroup, .tally, footer > div"))
+    expect boxes.size == 7 and tab.count(css(".tag")) == 0
+    for number in 1..=3 {
+      expect not tab.overflows_horizontally(css("li.trip-{number}"))
+    }
+
+    for index, box in boxes {
+      expect box.x >= 0.0 and box.x + box.width <= F64(width)
+      expect box.y >= 0.0 and box.y + box.height <= F64(height)
+      expect not boxes[..index].any(other => other.overlaps(box))
+    }
+  }
+}

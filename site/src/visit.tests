@@ -7,32 +7,35 @@ import ./colony { Colony }
 import ./gut { Flavor }
 import ./world { World }
 
-const width = 800
-const height = 500
-const frames_per_second = 5
+pub type Visit { pub tab: BrowserTab, pub twin: World, width: Int, height: Int, frames_per_second: Int }
 
-pub type Visit { pub tab: BrowserTab, pub twin: World }
-
-pub fn Visit.new() -> Visit {
+pub fn Visit.new(width: Int = 800, height: Int = 500, frames_per_second: Int = 5) -> Visit {
   tab = open_blank_tab()
   tab.add_gpu()
   tab.resize(width, height)
   tab.set_frame_rate(frames_per_second)
   tab.visit("/")
-  var visit = Visit { tab, twin: World(width, height) }
+  var visit = Visit { tab, twin: World(width, height), width, height, frames_per_second }
   visit.next_frame()
   visit
 }
 
 pub fn Visit.next_frame(edit self) {
-  wait(1s / frames_per_second)
-  for _ in 0..60 / frames_per_second { @twin.step() }
+  wait(1s / @frames_per_second)
+  for _ in 0..60 / @frames_per_second { @twin.step() }
+}
+
+// Lets time go by, and draws nothing.
+pub fn Visit.skip(edit self, seconds: F64) {
+  @tab.set_gpu_drawing(false)
+  frames = (seconds * F64(@frames_per_second)).round().to_int() else panic("that's no time")
+  for _ in 0..frames { @next_frame() }
 }
 
 // Only the last frame is drawn, since a test's GPU is slow.
 pub fn Visit.watch(edit self, seconds: Int) {
   @tab.set_gpu_drawing(false)
-  for _ in 1..seconds * frames_per_second { @next_frame() }
+  for _ in 1..seconds * @frames_per_second { @next_frame() }
   @tab.set_gpu_drawing(true)
   @next_frame()
 }
@@ -40,7 +43,7 @@ pub fn Visit.watch(edit self, seconds: Int) {
 // Draws the frame after the one in which something comes true.
 pub fn Visit.watch_until(edit self, has_happened: fn(Colony) -> Bool) {
   @tab.set_gpu_drawing(false)
-  for _ in 0..90 * frames_per_second {
+  for _ in 0..90 * @frames_per_second {
     if has_happened(@twin.colony) { break }
     @next_frame()
   }
@@ -52,7 +55,7 @@ pub fn Visit.watch_until(edit self, has_happened: fn(Colony) -> Bool) {
 
 pub fn Visit.on_screen(self, at: Vec2) -> (F64, F64) {
   uv = @twin.sea().to_window(at).to_f64()
-  (uv.x * width, uv.y * height)
+  (uv.x * F64(@width), uv.y * F64(@height))
 }
 
 pub fn Visit.color(self, at: Vec2) -> TestColor {
@@ -107,6 +110,11 @@ pub fn Visit.drag(edit self, at: Vec2, finger: Int = 1) {
 pub fn Visit.lift(edit self, finger: Int = 1) {
   @tab.finger_up(finger: finger)
   @twin.lift(finger)
+}
+
+pub fn Visit.tap(edit self, at: Vec2, flavor: Flavor = :krill) {
+  @press(at, flavor: flavor)
+  @lift()
 }
 
 pub fn Visit.neck(self) -> Vec2 { @twin.colony.joints[@twin.colony.stem_chambers()[14]].at }

@@ -22,7 +22,11 @@ pub data Beat {
 type Outcome = squeeze | stall | give_way
 
 // `stalled` has the chambers whose food is waiting its turn after a stall, the earliest first.
-pub type Waves { pub readonly last: Beat = Beat {}, pub readonly stalled: List<Size> = [], count: Size = 0 }
+pub type Waves {
+  pub readonly last: Beat = Beat {},
+  pub readonly stalled: List<Size> = [],
+  count: Size = 0,
+}
 
 pub fn Waves.new() -> Waves { Waves {} }
 

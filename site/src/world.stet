@@ -67,7 +67,11 @@ pub fn World.resize(edit self, width: Int, height: Int) {
 
 pub fn World.sea(self) -> Sea { Sea(@width, @height, @seconds) }
 
-pub fn World.tag(self) -> Tag? { tour.tag_at(@colony, @seconds - head_start_seconds) }
+// The label stays away while any card is up.
+pub fn World.tag(self) -> Tag? {
+  if @trips.slots.any(slot => slot is not none) { return none }
+  tour.tag_at(@colony, @seconds - head_start_seconds)
+}
 
 pub fn World.cards(self) -> List<Card> {
   @trips.numbered().map(((number, trip)) => Card(number, trip, @colony))
