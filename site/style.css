@@ -80,7 +80,8 @@ hgroup p, .keys, .tally dt { color: var(--faint); font-size: 0.8rem; }
   line-height: 1.35;
 }
 
-.trips b { width: 1.35em; border-radius: 50%; background: var(--trip); color: #020616; text-align: center; text-shadow: none; }
+.trips b, .worn { width: 1.35em; border-radius: 50%; background: var(--trip); color: #020616; text-align: center; text-shadow: none; }
+.worn { position: fixed; translate: -50% -50%; font-size: max(1.35rem, 3.4vmin); line-height: 1.35; pointer-events: none; }
 .trips strong { color: var(--food); font-weight: normal; }
 .trips span { margin-left: auto; color: var(--faint); font-variant-numeric: tabular-nums; }
 .trips p { width: 100%; font-size: 0.85rem; }
@@ -91,7 +92,7 @@ hgroup p, .keys, .tally dt { color: var(--faint); font-size: 0.8rem; }
 /* A wide window has less water below the colony, so there they share the buttons' row. The advice
    moves up, unless there's room for it too. */
 @media (orientation: landscape) and (width > 40rem) {
-  footer > :has(+ .trips) { width: 100%; }
+  footer > :has(+ .trips) { width: 100%; display: flex; flex-wrap: wrap; align-items: baseline; column-gap: 3rem; }
   .trips { order: 0; flex: 1; margin-right: -1.5rem; }
 
   @container (min-width: 85rem) {
@@ -113,6 +114,10 @@ hgroup p, .keys, .tally dt { color: var(--faint); font-size: 0.8rem; }
 .food-copepod { --food: #ffc04d; }
 .food-krill { --food: #ff5cb4; }
 .food-firefly { --food: #57f79a; }
+
+@media (max-height: 30rem) {
+  main > footer { row-gap: 0.2rem; padding-block: 0.4rem; }
+}
 
 @media (hover: none), (max-width: 40rem) {
   .keys { display: none; }

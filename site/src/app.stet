@@ -6,9 +6,10 @@ import shading { Vec2, vec2 }
 import widgets/shortcuts { Command, Listener }
 import ./gut { Flavor }
 import ./picture
-import ./placard { Label, Placard }
+import ./placard { Label, Placard, TripNumber }
 import ./report { Report }
 import ./sea
+import ./trail
 import ./world { World, step_seconds }
 
 // A hidden tab gets no frames, and the world doesn't try to catch up on more than this.
@@ -111,6 +112,9 @@ view Page() {
     ></canvas>
     if @tank is some(world) {
       if world.tag() is some(tag) { <Label tag={tag} uv={world.sea().to_window(tag.at)}/> }
+      for badge in trail.badges(world) {
+        <TripNumber number={badge.number} uv={world.sea().to_window(badge.at)}/>
+      }
       <Placard report={Report(world.colony)} cards={world.cards()} food={edit @food}/>
     }
     if @has_gpu == false { <p role="alert">"This page needs a browser with WebGPU."</p> }

@@ -132,6 +132,12 @@ pub fn Colony.members(self, role: Role) -> List<Int> {
   List.filled_by(@joints.size, at => at).filter(at => plan[at].role == role)
 }
 
+// A point inside the body that has this chamber.
+pub fn Colony.body_at(self, chamber: Size) -> Vec2 {
+  joint = @joints[chamber]
+  joint.at + joint.heading * (if plan[chamber].role == :float { -3 } else { 3 })
+}
+
 pub fn Colony.bell_vigor(self) -> F32 {
   bells = @members(:bell)
   bells.sum(at => @looks[at].vigor) / F32(bells.size)

@@ -7,6 +7,7 @@ import ./bodies
 import ./glow
 import ./marks { Marks }
 import ./signs
+import ./trail
 import ./tube
 import ./world { World }
 
@@ -56,6 +57,7 @@ fn marks_of(world: World) -> Marks {
   for medusa in colony.medusae { medusa.mark(edit marks) }
   signs.mark(edit marks, colony)
   world.plankton.mark(edit marks)
+  trail.mark(edit marks, world)
   world.fingers.mark(edit marks, colony)
   if world.tag() is some(tag) { tag.mark(edit marks) }
   marks

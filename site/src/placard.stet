@@ -71,3 +71,14 @@ pub view Label(tag: Tag, uv: Vec2) {
     <span>{tag.stop.job}</span>
   </p>
 }
+
+pub view TripNumber(number: Int, uv: Vec2) {
+  <b
+    class="worn trip-{number}"
+    aria-hidden="true"
+    style.left="{F64(uv.x) * 100.0}%"
+    style.top="{F64(uv.y) * 100.0}%"
+  >
+    "{number}"
+  </b>
+}

@@ -31,8 +31,7 @@ pub fn tag_at(colony: Colony, seconds: F64) -> Tag? {
   // bells are left out, since a label would cover their neighbors.
   stop = stops[number % stops.size]
   members = colony.members(stop.role).filter(at => plan[at].place is not :branch(_, :left | :right))
-  joint = colony.joints[members[(number / stops.size + 3) % min(members.size, 5)]]
-  subject = joint.at + joint.heading * (if stop.role == :float { -3 } else { 3 })
+  subject = colony.body_at(members[(number / stops.size + 3) % min(members.size, 5)])
 
   // The colony circles the tank, so there's open water toward the middle.
   at = subject * (1 - 19 / max(subject.length(), 19))

@@ -7,7 +7,13 @@ import ./colony { Colony }
 import ./gut { Flavor }
 import ./world { World }
 
-pub type Visit { pub tab: BrowserTab, pub twin: World, width: Int, height: Int, frames_per_second: Int }
+pub type Visit {
+  pub tab: BrowserTab,
+  pub twin: World,
+  width: Int,
+  height: Int,
+  frames_per_second: Int,
+}
 
 pub fn Visit.new(width: Int = 800, height: Int = 500, frames_per_second: Int = 5) -> Visit {
   tab = open_blank_tab()
