@@ -54,6 +54,10 @@ hgroup p, .keys, .tally dt { color: var(--faint); font-size: 0.8rem; }
 
 .tag span { color: var(--faint); }
 
+.legend { display: grid; gap: 0.15rem 0.7rem; width: 100%; margin: 0; padding: 0; color: var(--faint); font-size: 0.8rem; }
+.legend li { display: flex; align-items: center; gap: 0.3rem; margin: 0; }
+.legend svg { width: 1.1rem; fill: none; stroke-width: 1.4; }
+
 /* The cards lie along the bottom edge, where the colony's bodies seldom come. */
 .trips {
   order: -1;
@@ -124,8 +128,16 @@ hgroup p, .keys, .tally dt { color: var(--faint); font-size: 0.8rem; }
 }
 
 @media (max-width: 40rem) {
-  main > header, main > footer { flex-direction: column; align-items: center; text-align: center; }
-  main > footer { gap: 0.2rem; padding: 0.5rem; }
+  main > header, main > footer { gap: 0.2rem; padding: 0.5rem; }
+  main > footer { flex-direction: column; align-items: center; text-align: center; }
+
+  /* The title and the tally share a row, which leaves room for the key above the colony. */
+  hgroup { flex: 1; }
+  h1 { font-size: 1.4rem; }
+  hgroup p { line-height: 1.2; }
+  .tally { gap: 1.2rem; }
+  .tally div + div::before { left: -0.9rem; }
+  .legend { display: flex; flex-wrap: wrap; justify-content: space-between; }
   [role="status"] { font-size: 0.95rem; text-wrap: balance; }
   .trips { grid-template-columns: 1fr; }
   .trips li { grid-column: 1; padding: 0.05rem 0.4rem 0.05rem 0.1rem; }

@@ -23,6 +23,7 @@ pub view Placard(report: Report, cards: [Card], edit food: Flavor) {
       <div><dt>"in the gut"</dt><dd>{report.in_gut.with_commas()}</dd></div>
       <div><dt>"digested"</dt><dd>{report.digested.with_commas()}</dd></div>
     </dl>
+    <Legend/>
   </header>
   <footer>
     <div>
@@ -48,6 +49,33 @@ pub view Placard(report: Report, cards: [Card], edit food: Flavor) {
       }
     </div>
   </footer>
+}
+
+// The key to the signs that signs.stet and tube.stet draw on the stem.
+view Legend() {
+  <ul class="legend" aria-label="Key">
+    <li>
+      <svg viewBox="-8 -8 16 16" role="img" aria-label="Arrowhead">
+        <circle r="7" stroke="#2f9fd0"/>
+        <path d="M-2 -3.5 L2.5 0 L-2 3.5" stroke="#ddd8ff"/>
+      </svg>
+      "To the hungrier side"
+    </li>
+    <li>
+      <svg viewBox="-8 -8 16 16" role="img" aria-label="Violet wall">
+        <circle r="7" stroke="#a45cf5" fill="#4a2496"/>
+      </svg>
+      "Strong hunger"
+    </li>
+    <li>
+      <svg viewBox="-8 -8 16 16" role="img" aria-label="Red rays">
+        for ray in 0..10 {
+          <path d="M4 0 H8" stroke="#ff6a55" transform="rotate({ray * 36})"/>
+        }
+      </svg>
+      "Waves met head-on"
+    </li>
+  </ul>
 }
 
 view TripCard(card: Card) {

@@ -83,7 +83,7 @@ test "a card shows its trip from the tap until eight seconds after the meal, in 
 
   // A visit begins with one frame gone.
   visit.skip(19.9)
-  expect visit.tab.count(css(".tag")) == 1 and visit.tab.count(css("li")) == 0
+  expect visit.tab.count(css(".tag")) == 1 and visit.tab.count(css(".trips li")) == 0
   visit.tap(vec2(0, 0))
   visit.tab.click("Copepods")
   expect card(visit, 1) == ["1", "Krill", "0 squeezes", "Swimming to a mouth."]
@@ -93,7 +93,7 @@ test "a card shows its trip from the tap until eight seconds after the meal, in 
   expect card(visit, 1) == ["1", "Krill", "40 squeezes", "A swimming bell ate it."]
   expect visit.tab.texts(css("dd")) == ["78", "16", "62"]
   visit.skip(7.9)
-  expect visit.tab.count(css(".tag")) == 0 and visit.tab.count(css("li")) == 1
+  expect visit.tab.count(css(".tag")) == 0 and visit.tab.count(css(".trips li")) == 1
   visit.skip(0.1)
   expect visit.tab.count(css(".tag")) == 1 and visit.tab.count(css(".trip-1")) == 0
 }
@@ -103,7 +103,7 @@ test "a tap on a card drops food in the water behind it" {
   var visit = Visit()
   visit.tap(vec2(0, 0))
   visit.tab.click("Sea fireflies")
-  box = visit.tab.bounding_box(css("li"))
+  box = visit.tab.bounding_box(css(".trips li"))
   (x, y) = (box.x + box.width / 2.0, box.y + 2.0)
   visit.tab.finger_down(css("html"), x, y)
   visit.twin.press(1, vec2(F32(x) / 800, F32(y) / 500), :firefly)
@@ -125,8 +125,8 @@ test "with three cards up, all the words and buttons are whole and apart" {
   for (width, height) in [(1280, 720), (390, 844), (844, 390), (320, 568), (1080, 1920)] {
     tab.resize(width, height)
     visit.skip(0.8)
-    boxes = tab.bounding_boxes(css(".trips li, hgroup, .tally, footer > div"))
-    expect boxes.size == 7 and tab.count(css(".tag")) == 0
+    boxes = tab.bounding_boxes(css(".trips li, .legend li, hgroup, .tally, footer > div"))
+    expect boxes.size == 10 and tab.count(css(".tag")) == 0
     for number in 1..=3 {
       expect not tab.overflows_horizontally(css("li.trip-{number}"))
     }
@@ -136,5 +136,15 @@ test "with three cards up, all the words and buttons are whole and apart" {
       expect box.y >= 0.0 and box.y + box.height <= F64(height)
       expect not boxes[..index].any(other => other.overlaps(box))
     }
+  }
+}
+
+test "a key shows each sign on the stem, with a few words" {
+  set_time_limit(480s)
+  tab = Visit().tab
+  expect tab.texts(css(".legend li"))
+    == ["To the hungrier side", "Strong hunger", "Waves met head-on"]
+  for row, sign in ["Arrowhead", "Violet wall", "Red rays"] {
+    expect tab.name_of(css(".legend li:nth-child({row + 1}) svg")) == sign
   }
 }
