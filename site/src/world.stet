@@ -34,6 +34,7 @@ pub type World {
   seconds: F64 = 0.0,
   idle_steps: Size = 0,
   next_mouth: Size = 0,
+  label: Tag? = none,
 }
   // No touch or key reaches the gut except by way of a step.
   claim every pub method except [step] { identical(@colony.gut, old @colony.gut) }
@@ -69,8 +70,7 @@ pub fn World.sea(self) -> Sea { Sea(@width, @height, @seconds) }
 
 // The label stays away while any card is up.
 pub fn World.tag(self) -> Tag? {
-  if @trips.slots.any(slot => slot is not none) { return none }
-  tour.tag_at(@colony, @seconds - head_start_seconds)
+  if @trips.slots.any(slot => slot is not none) { none } else { @label }
 }
 
 pub fn World.cards(self) -> List<Card> {
@@ -99,6 +99,7 @@ pub fn World.step(edit self) {
   @plankton.step(edit @colony, sea, seconds)
   @colony.step(@fingers.pinches(), sea, seconds)
   @trips.follow(@plankton, @colony.gut)
+  @label = tour.next_tag(@label, @colony, sea, @seconds - head_start_seconds)
 }
 
 // `uv` runs from (0, 0) to (1, 1) across the window.
