@@ -5,7 +5,7 @@ import random { Rng }
 import shading { Vec2, direction, floor, sin, smoothstep, vec2 }
 import ./anatomy { first_groups }
 import ./colony { Colony }
-import ./gut { Flavor, Morsel }
+import ./gut { Flavor, Gut, Morsel }
 import ./look { color_of }
 import ./marks { Marks }
 import ./sea { Sea }
@@ -50,6 +50,7 @@ pub type Plankton {
   last_fed: Size = first_groups - 1,
   rng: Rng = random.new(1),
 }
+  claim every method { @released >= old @released }
 
 pub fn Plankton.new() -> Plankton { Plankton {} }
 
@@ -87,7 +88,16 @@ pub fn Plankton.send_shoal(edit self, sea: Sea) {
 
 fn Plankton.chance(edit self) -> F32 { F32(@rng.float()) }
 
+// `swallows` has just the morsels that the gut has gained.
+pub spec fn Plankton.has_noted_swallows(self, before: Gut, after: Gut) -> Bool {
+  after.swallowed == before.swallowed + @swallows.size
+    and after.morsels == before.morsels + @swallows.map(swallow => swallow.morsel)
+    and every index, swallow in @swallows { swallow.morsel.id == before.swallowed + index }
+}
+
 pub fn Plankton.step(edit self, edit colony: Colony, sea: Sea, seconds: F32) {
+  claim @has_noted_swallows(old colony.gut, colony.gut)
+
   cut_off = @cut_off(colony)
   @answer_lures(colony, cut_off, seconds)
   for edit prey in @prey {
@@ -160,6 +170,8 @@ fn Prey.nearest_hook(self, tentacles: [Tentacle], cut_off: [Int]) -> Hook {
 
 // The prey on each tentacle queue up a link apart, and the first is offered to the mouth.
 fn Plankton.reel_in(edit self, edit colony: Colony, seconds: F32) {
+  claim @has_noted_swallows(old colony.gut, colony.gut)
+
   @swallows.clear()
   var queued = List.filled(colony.tentacles.size, 0)
   var uneaten = @prey.filter(prey => prey.hook is none)

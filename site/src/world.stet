@@ -44,6 +44,18 @@ pub type World {
       @fingers.gesture_of(finger) == (old @fingers).gesture_of(finger)
     }
   }
+  claim @trips.are_within(@plankton.released, @colony.gut.swallowed)
+  // A morsel that's being followed is in the gut, just where its trip has it.
+  claim every slot in @trips.slots {
+    if slot?.stage is some(:in_gut(morsel)) { @colony.gut.morsels.has(morsel) }
+  }
+  // Only food starts a trip, and nothing that a visitor does disturbs one that's under way.
+  claim every pub method except [step, press, feed_next_mouth] { identical(@trips, old @trips) }
+  claim every pub method except [step] {
+    every at, was in old @trips.slots {
+      if was?.stage is some(:swimming | :in_gut(_)) { @trips.slots[at] == was }
+    }
+  }
 
 // The size is the picture's, in pixels.
 pub fn World.new(width: Int, height: Int) -> World {
@@ -86,6 +98,15 @@ pub fn World.step(edit self) {
 
   claim has_moved_fairly(old @colony.gut, @colony.gut)
   claim has_lost_nothing(old @colony.gut, @colony.gut)
+
+  claim @trips.go_on_from(old @trips, @plankton, @colony.gut)
+
+  // The body that a card names has just had a meal.
+  claim every at, was in old @trips.slots {
+    if was?.stage is not some(:eaten(_)) and @trips.slots[at]?.stage is some(:eaten(meal)) {
+      @colony.gut.digested[meal.chamber] > (old @colony.gut.digested)[meal.chamber]
+    }
+  }
 
   @seconds += step_seconds
   (sea, seconds) = (@sea(), F32(step_seconds))
