@@ -58,6 +58,7 @@ pub fn Colony.step(edit self, pinches: [Pinch], sea: Sea, seconds: F32) {
 
   claim has_moved_fairly(old @gut, @gut)
   claim has_lost_nothing(old @gut, @gut)
+  claim @gut.swallowed == old @gut.swallowed
 
   @gut.pinch(pinches.map(pinch => pinch.chamber))
   @phase += seconds * beats_per_second

@@ -79,6 +79,8 @@ pub fn Fingers.pinches(self) -> List<Pinch> {
 }
 
 pub fn Fingers.step(edit self, edit plankton: Plankton, seconds: F32) {
+  claim plankton.released >= old plankton.released
+
   for _, edit finger in @down {
     finger.age += seconds
     :sprinkle(flavor) = finger.doing else continue

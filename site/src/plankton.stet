@@ -91,6 +91,7 @@ fn Plankton.chance(edit self) -> F32 { F32(@rng.float()) }
 // `swallows` has just the morsels that the gut has gained.
 pub spec fn Plankton.has_noted_swallows(self, before: Gut, after: Gut) -> Bool {
   after.swallowed == before.swallowed + @swallows.size
+    and after.digested == before.digested
     and after.morsels == before.morsels + @swallows.map(swallow => swallow.morsel)
     and every index, swallow in @swallows { swallow.morsel.id == before.swallowed + index }
 }

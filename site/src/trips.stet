@@ -84,10 +84,6 @@ fn Trips.slot_to_take(self) -> Size? {
       longest == -1
     }
 
-    invariant every before in @slots[..at] {
-      if before is some(other) and other.has_ended() { other.steps_since_end <= longest }
-    }
-
     trip = slot else return at
     if trip.has_ended() and trip.steps_since_end > longest {
       (earliest, longest) = (at, trip.steps_since_end)
