@@ -21,7 +21,11 @@ test "every morsel has a place in the picture, through ten minutes of rough hand
     }
 
     for _ in 0..12 { world.step() }
-    _ = (marks_of(world), bodies.of(world.colony, world.sea()))
+    _ = (
+      marks_of(world),
+      bodies.of(world.colony, world.sea()),
+      world.cards().map(card => card.words()),
+    )
     seen = world.colony.seen_morsels(world.sea())
     expect seen.size == world.colony.gut.morsels.size and seen.all(morsel => morsel.at.is_finite())
   }

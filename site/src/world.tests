@@ -1,6 +1,8 @@
+import random
 import ./anatomy { plan }
 import ./body { Role }
 import ./gut { Morsel }
+import ./tank { jostle }
 
 fn World.run(edit self, seconds: Int) {
   for _ in 0..seconds * 60 { @step() }
@@ -388,4 +390,21 @@ test "whatever a visitor does, the next shoal comes forty seconds after they've 
     if presence == :feeding_key and second <= 50 { world.feed_next_mouth(:copepod) }
     if second == 50 { world.lift_all() }
   }
+}
+
+test "every prey and morsel goes the same way, whether or not any is followed" {
+  set_time_limit(300s)
+  var followed = World(1600, 900), rng = random.new(1), meals = 0
+  var plain = copy followed, same_rng = copy rng
+  for _ in 0..120 {
+    jostle(edit followed, edit rng)
+    jostle(edit plain, edit same_rng)
+    plain.trips = Trips()
+    followed.run(1)
+    plain.run(1)
+    expect followed.colony == plain.colony and followed.plankton.prey == plain.plankton.prey
+    meals += followed.cards().count(card => card.news is :eaten_by(_))
+  }
+
+  expect meals > 0
 }
