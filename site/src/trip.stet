@@ -40,7 +40,8 @@ pub spec fn Trip.goes_on_from(self, was: Trip, plankton: Plankton, gut: Gut) -> 
     :eaten(_) | :got_away => none
   }
 
-  @food == was.food and match start {
+  keeps_time = @steps_since_end == was.steps_since_end + Int(was.stage is :eaten(_) | :got_away)
+  @food == was.food and keeps_time and match start {
     some(before) => match gut.morsels.first_where(morsel => morsel.id == before.id) {
       some(now) =>
         @stage == :in_gut(now) and @squeezes == was.squeezes + Int(now.chamber != before.chamber)
@@ -71,7 +72,6 @@ pub fn Trip.marks_prey(self, prey: Size) -> Bool { @stage == :swimming and @food
 pub fn Trip.follow(edit self, plankton: Plankton, gut: Gut) {
   claim @goes_on_from(old self, plankton, gut)
   claim @has_own_morsel(old self, plankton)
-  claim @steps_since_end == old @steps_since_end + Int(old @stage is :eaten(_) | :got_away)
 
   if @has_ended() { @steps_since_end += 1 }
   @follow_prey(plankton)
