@@ -96,6 +96,21 @@ These are **proved** of each step that the page takes (world.stet, colony.stet a
   a lifted finger's food stops is only tested.
 - The tally's numbers add up (report.stet). Showing them is only tested.
 
+These are **proved** of trips (trip.stet, trips.stet and world.stet):
+
+- No two trips share a prey or a morsel. A trip's morsel is the first swallowed of its own prey, and
+  it never takes another. That those are the touch's six, and that each swallow is put down to the
+  right prey, is only tested.
+- Until it's eaten, that morsel is in the gut, where its trip has it. The count begins at 0, and goes
+  up by one in just the steps in which the morsel changes chamber.
+- A trip ends as eaten just when its morsel leaves the gut, and the body in its last chamber has had
+  a meal in that step. It gets away just when none of its prey was swallowed and none is left.
+- A new trip takes the lowest free number, or else that of the one that ended earliest. No touch, key
+  or resizing disturbs a trip that's under way, and a step removes one just eight seconds after its
+  end. That a touch on the water starts one, and a pinch doesn't, is only tested.
+
+A trip can only read the plankton and the gut, and the compiler holds it to that.
+
 The proofs are about calls that return. An index or a sum that the compiler can't prove safe is
 **checked at run time**. No proof covers motion, drawing or the page's handlers.
 
@@ -114,9 +129,12 @@ These are **only tested**:
   near it, lures wild copepods. That's tried for five minutes on a young colony, and for seven on a
   full-grown one, on three shapes of screen. Over hours, a body may reach starvation for a
   moment.
+- A card's words, which are compared with a slow watcher's, and who wears its number.
+- The words and buttons are whole and apart with three cards up, on five screens. The label keeps off
+  the big bells on four, down to 360 by 640. In a smaller window it may graze them.
 - What's drawn, and what the placard says. The tests look in the picture for each kind of body, and
-  for morsels, prey, squeezes, stalls and pinches. They use a software GPU, and the page hasn't been
-  run on a real one.
+  for morsels, prey, squeezes, stalls, pinches, marks and trails. They use a software GPU, and the
+  page hasn't been run on a real one.
 
 ## The code
 
@@ -126,9 +144,10 @@ It's all in site/src.
 |-|-|
 | The rules, in whole numbers | body, canal, gut, waves, wave_terms, anatomy |
 | Motion | world, colony, stem, pose, look, morsels, tentacle, plankton, medusa, fingers |
-| Drawing | picture, sea, tube, bodies, figure, signs, marks, glow, shapes |
+| Following a morsel | trip, trips, card |
+| Drawing | picture, sea, tube, bodies, figure, signs, trail, marks, glow, shapes |
 | The page | app, placard, report, tour |
 
 The page uses Stet's look and its shortcuts widget. It leaves out tooltips, since the label follows
 a body in the canvas and a touch screen has no hover, and toasts, since its one line of advice
-always stays up.
+always stays up, and a card keeps changing, goes by the tank's time and lets touches through.
