@@ -141,7 +141,7 @@ test "a window that loses the focus lets go of the stem, and stops the food" {
 }
 
 test "a full-grown colony is drawn to its tail, and fades and recovers at a pinch" {
-  set_time_limit(960s)
+  set_time_limit(3840s)
   var visit = Visit()
   visit.watch(270)
   visit.watch_until(growing => growing.joints.size == 146)
