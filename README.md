@@ -8,6 +8,8 @@ to chamber, toward whoever is hungriest.
   its last meal, so you can see where yours went.
 - **Follow your morsel.** It wears a number and leaves a trail, and its card says how it's getting
   on, and who ate it. Three can be followed at once.
+- **Tap the stem** to poke it. That chamber squeezes at once, so you can send a ripple toward the
+  hungriest, or hurry your morsel along.
 - **Hold the stem** to pinch it shut. The bells beyond fade while their share queues up behind your
   finger, and light up one by one when you let go. Several fingers can pinch at once, and drag it.
 - **Watch the stem.** Arrowheads point to each chamber's hungrier side, and the walls turn violet
@@ -38,6 +40,25 @@ On a keyboard, F feeds a mouth, and P pinches the neck or lets it go.
 - Food lasts forty seconds in the water, which holds 200 prey. When it's full, new food takes the
   place of some in the thickest patch.
 
+### Pokes
+
+- A touch or a click that lands on the stem, and lifts within a third of a second by the tank's time,
+  is a poke. It pinches while it's down. P never pokes, and neither does a touch that's cancelled, or
+  ends because the window loses the focus.
+- When it lifts, the chamber that it landed on squeezes in the next step, a sixtieth of a second,
+  even if it's empty. Its food goes the way that its arrowhead points. It counts as a squeeze of the
+  beat before, so it stays clenched as those do, and runs on as a wave at the next.
+- The gut's rules outrank a poke. Only as much food goes as fits, the oldest first. A chamber doesn't
+  squeeze if it's clenched, is still pinched by someone else, or has no hungrier side, or if that
+  side is pinched, clenched or full. It then only flinches, which moves nothing and starts no wave.
+- Pokes go in the order that they lifted, and never stall. A chamber that's waiting after a stall
+  can be poked once it has relaxed, and that's its turn.
+- No morsel moves twice in a step. So when a poke has moved food, a beat that's due in that step
+  waits for the next, and so does a poke of the chamber that the food went to. Later beats keep
+  their times.
+- **A poke never drops food or starts a trip.**
+- **With no pokes, nothing changes.** Every prey and morsel goes where it did before there were any.
+
 ### Trips
 
 - A touch on the water, or F, starts a trip. It takes the lowest free number of 1, 2 and 3, or else
@@ -49,9 +70,10 @@ On a keyboard, F feeds a mouth, and P pinches the neck or lets it go.
   the hungrier side is pinched, its chamber is waiting after a stall, the hungrier side is full, its
   chamber hears no call, or it's heading for the hungriest. A chamber waits after a stall until it
   has squeezed, which may be after the red rays have gone.
-- A trip ends when its morsel is digested, or all six prey have vanished, and in no other way. The
-  body that ate it wears the number, or else the medusa that this meal let go. Eight seconds after
-  the end, the card, the trail and the number go.
+- A trip ends when its morsel is digested, or all six prey have vanished, and in no other way. So
+  one that's stuck behind P keeps its number, with no time limit. The body that ate it wears the
+  number, or else the medusa that this meal let go. Eight seconds after the end, the card, the trail
+  and the number go.
 - **A card never lies.** Its morsel came from its own touch and is on no other card, its count is
   that morsel's moves, and the body that it names digested it.
 - **Following only watches.** It changes where no prey or morsel goes.
