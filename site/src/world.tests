@@ -408,3 +408,37 @@ test "every prey and morsel goes the same way, whether or not any is followed" {
 
   expect meals > 0
 }
+
+fn World.checksum(self, before: Int) -> Int {
+  var numbers = List<Int>()
+  for morsel in @colony.gut.morsels { numbers.extend([Int(morsel.id), Int(morsel.chamber)]) }
+  for prey in @plankton.prey {
+    at = prey.at * 100
+    numbers.extend([
+      Int(prey.id),
+      at.x.to_int_clamped(-99999, 99999),
+      at.y.to_int_clamped(-99999, 99999),
+    ])
+  }
+
+  var sum = before
+  for number in numbers { sum = (sum * 31 + number).floor_mod(1_000_000_007) }
+  sum
+}
+
+// The checksum was taken from the program before it had pokes. The crowd acts every 21 steps, so
+// its shortest holds are just too long to be pokes.
+test "with no pokes, every prey and morsel goes where it always did" {
+  set_time_limit(300s)
+  var world = World(1600, 900), rng = random.new(2), sum = 0
+  for tick in 0..180 * 60 {
+    if tick % 21 == 0 { jostle(edit world, edit rng) }
+    if tick % 700 is 100 | 105 { world.toggle_neck_pinch() }
+    if tick % 900 == 300 { _ = world.press_stem(7, rng.below(46)) }
+    if tick % 900 == 305 { world.lift_all() }
+    world.step()
+    sum = world.checksum(sum)
+  }
+
+  expect sum == 985_971_458
+}
