@@ -12,6 +12,7 @@ const stall_beats = 4
 pub data Squeeze { from: Size, to: Size }
 
 // What happened in one beat. An attempt that neither squeezed nor stalled gave way to another.
+// `squeezes` also has those that pokes have made since.
 pub data Beat {
   attempts: List<Squeeze> = [],
   squeezes: List<Squeeze> = [],
@@ -143,6 +144,19 @@ pub fn Waves.beat(edit self, edit gut: Gut) {
   @stalled.retain(at => gut.load(at) > 0 and not beat.squeezes.any(squeeze => squeeze.from == at))
   @last = beat
   @count += 1
+}
+
+// Squeezes a chamber between beats, if the gut lets it, and returns the chamber that it squeezed
+// into. It counts as a squeeze of the last beat, so the next carries it on as a wave.
+pub fn Waves.poke(edit self, edit gut: Gut, from: Size) -> Size? {
+  require from < gut.chambers.size
+
+  to = try gut.aim(from)
+  gut.squeeze(from)
+  gut.clench(from, squeeze_beats)
+  @last.squeezes.push(Squeeze { from, to })
+  @stalled.retain(at => at != from)
+  to
 }
 
 fn digest_all(edit gut: Gut) -> List<Morsel> {

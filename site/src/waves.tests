@@ -87,6 +87,78 @@ test "a busy mouth can't keep another's food stalled forever" {
   expect not gut.morsels.any(morsel => morsel.flavor == :firefly and morsel.chamber <= 4)
 }
 
+// The mouths' first gulps have died away, and the next are some beats off.
+fn at_rest() -> (Gut, Waves) {
+  var gut = two_mouths(), waves = Waves()
+  run(edit gut, edit waves, 6)
+  (gut, waves)
+}
+
+// Puts food in chamber 1 without a wave.
+fn load_second(edit gut: Gut, morsels: Int) {
+  for _ in 0..morsels { _ = gut.swallow(0, :krill) }
+  gut.squeeze(0)
+}
+
+test "a poke passes on all of a chamber's food, or none, and runs on as a wave" {
+  morsels = each(0..=3)
+  var (gut, waves) = at_rest()
+  load_second(edit gut, morsels)
+  expect waves.poke(edit gut, 1) == 2
+  expect places(gut) == List.filled(morsels, 2) and gut.chambers[1].is_shut()
+  waves.beat(edit gut)
+  expect waves.last.squeezes == [Squeeze { from: 2, to: 5 }] and gut.chambers[1].is_shut()
+  waves.beat(edit gut)
+  expect not gut.chambers[1].is_shut()
+}
+
+test "a poke leaves behind the newest morsels, which don't fit" {
+  var (gut, waves) = at_rest()
+  load_second(edit gut, 2)
+  gut.squeeze(1)
+  load_second(edit gut, 3)
+  expect waves.poke(edit gut, 1) == 2
+  expect places(gut) == [2, 2, 2, 1, 1]
+}
+
+type Obstacle = pinched | clenched | side_pinched | side_clenched | side_full | no_call
+
+test "a poke changes nothing where the gut's rules forbid a squeeze" {
+  var (gut, waves) = at_rest()
+  load_second(edit gut, 3)
+  match each(Obstacle.all) {
+    :pinched => gut.pinch([1])
+    :clenched => gut.clench(1, 1)
+    :side_pinched => gut.pinch([2])
+    :side_clenched => gut.clench(2, 1)
+    :side_full => {
+      gut.squeeze(1)
+      load_second(edit gut, 1)
+    }
+    :no_call => {
+      for from in [1, 2] { gut.squeeze(from) }
+      load_second(edit gut, 1)
+      for _ in 0..3 { _ = gut.digest(5) }
+      gut.pass_time()
+    }
+  }
+
+  before = copy (gut, waves)
+  expect gut.load(1) > 0 and waves.poke(edit gut, 1) is none
+  expect (gut, waves) == before
+}
+
+test "a poke doesn't cut a stall short, but gives a chamber its turn once it has relaxed" {
+  var gut = two_mouths(), waves = Waves()
+  expect gut.swallow(0, :krill) and gut.swallow(4, :krill)
+  run(edit gut, edit waves, 2)
+  expect waves.poke(edit gut, 3) is none and waves.stalled == [1, 3]
+  run(edit gut, edit waves, 4)
+  expect places(gut) == [2, 3] and waves.stalled == [3]
+  expect waves.poke(edit gut, 3) == 2
+  expect places(gut) == [2, 2] and waves.stalled.is_empty()
+}
+
 fn mouths(gut: Gut) -> List<Int> {
   List.filled_by(gut.chambers.size, at => at).filter(at => plan[at].role == :mouth)
 }
