@@ -88,6 +88,10 @@ fn lift(finger: Int) {
   if edit @tank is some(world) { world.lift(finger) }
 }
 
+fn cancel(finger: Int) {
+  if edit @tank is some(world) { world.cancel(finger) }
+}
+
 fn press_key(event: KeyEvent) {
   shortcut = @listener.press(event, commands) else return
   if event.repeat { return }
@@ -108,7 +112,7 @@ view Page() {
       on.pointerdown={press(event)}
       on.pointermove={drag(event)}
       on.pointerup={lift(event.id)}
-      on.pointercancel={lift(event.id)}
+      on.pointercancel={cancel(event.id)}
     ></canvas>
     if @tank is some(world) {
       if world.tag() is some(tag) { <Label tag={tag} uv={world.sea().to_window(tag.at)}/> }

@@ -22,6 +22,7 @@ const pinching_distance = 3.6
 pub data Pinch { chamber: Size, at: Vec2 }
 
 // `joints` and `looks` have an item for each chamber. `phase` goes from 0 to 1 between beats.
+// `pokes` has the chambers that are to squeeze in the next step, in order.
 pub type Colony {
   pub readonly gut: Gut,
   pub readonly joints: List<Joint>,
@@ -29,6 +30,7 @@ pub type Colony {
   pub readonly tentacles: List<Tentacle> = [],
   pub readonly medusae: List<Medusa> = [],
   pub readonly waves: Waves = Waves(),
+  pub readonly pokes: List<Size> = [],
   morsels: Morsels = Morsels(),
   stem: Stem = Stem(),
   phase: F32 = 0,
@@ -61,8 +63,11 @@ pub fn Colony.step(edit self, pinches: [Pinch], sea: Sea, seconds: F32) {
   claim @gut.swallowed == old @gut.swallowed
 
   @gut.pinch(pinches.map(pinch => pinch.chamber))
+  has_moved_food = @answer_pokes()
   @phase += seconds * beats_per_second
-  if @phase >= 1 {
+
+  // The beat waits a step for food that a poke has moved, or a morsel could jump a chamber.
+  if @phase >= 1 and not has_moved_food {
     @phase -= 1
     @beat()
   }
@@ -73,6 +78,26 @@ pub fn Colony.step(edit self, pinches: [Pinch], sea: Sea, seconds: F32) {
   for edit tentacle in @tentacles { tentacle.trail(@joints[tentacle.mouth], sea, seconds) }
   for edit medusa in @medusae { medusa.swim(sea, seconds) }
   @medusae.retain(medusa => not medusa.is_gone())
+}
+
+pub fn Colony.poke(edit self, chamber: Size) { @pokes.push(chamber) }
+
+// Returns whether any food moved. A chamber that has just been given some keeps its poke for the
+// next step, and one that can't squeeze still flinches, so that the visitor gets an answer.
+fn Colony.answer_pokes(edit self) -> Bool {
+  var fed = List<Size>()
+  for at in replace(edit @pokes, []) {
+    has_food = @gut.load(at) > 0
+    if fed.has(at) {
+      @pokes.push(at)
+    } else if @waves.poke(edit @gut, at) is some(to) {
+      if has_food { fed.push(to) }
+    } else {
+      @looks[at].flinch()
+    }
+  }
+
+  not fed.is_empty()
 }
 
 fn Colony.beat(edit self) {

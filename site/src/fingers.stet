@@ -9,10 +9,13 @@ import ./plankton { Plankton }
 const food_per_tap = 6
 const food_per_second = 7
 
+// A third of a second.
+const longest_poke_steps = 20
+
 pub type Gesture = pinch(chamber: Size) | sprinkle(flavor: Flavor)
 
 // `owed` is the food that's due to fall from the finger, which may be a fraction.
-data Finger { at: Vec2, doing: Gesture, age: F32 = 0, owed: F32 = 0 }
+data Finger { at: Vec2, doing: Gesture, steps_down: Size = 0, owed: F32 = 0 }
 
 // `down` is keyed by the browser's id for each pointer.
 pub type Fingers { down: Map<Int, Finger> = Map() }
@@ -65,6 +68,16 @@ pub fn Fingers.lift(edit self, id: Int) {
   _ = @down.swap_remove(id)
 }
 
+// The chamber that this finger would poke, if it lifted now.
+pub fn Fingers.would_poke(self, id: Int) -> Size? {
+  finger = try @down.get(id)
+  if finger.doing is :pinch(chamber) and finger.steps_down <= longest_poke_steps {
+    chamber
+  } else {
+    none
+  }
+}
+
 pub fn Fingers.is_empty(self) -> Bool { @down.is_empty() }
 
 pub fn Fingers.is_down(self, id: Int) -> Bool { @down.has(id) }
@@ -82,7 +95,7 @@ pub fn Fingers.step(edit self, edit plankton: Plankton, seconds: F32) {
   claim plankton.released >= old plankton.released
 
   for _, edit finger in @down {
-    finger.age += seconds
+    finger.steps_down += 1
     :sprinkle(flavor) = finger.doing else continue
     finger.owed += food_per_second * seconds
     if finger.owed >= 1 {
@@ -95,7 +108,7 @@ pub fn Fingers.step(edit self, edit plankton: Plankton, seconds: F32) {
 // A ring closes on a pinch, and is wide enough to be seen around a fingertip.
 pub fn Fingers.mark(self, edit marks: Marks, colony: Colony) {
   for _, finger in @down {
-    settled = smoothstep(0, 0.2, finger.age)
+    settled = smoothstep(0, 12, F32(finger.steps_down))
     match finger.doing {
       :pinch(chamber) => marks.ring(colony.joints[chamber].at, mix(7, 4, settled), rgb(1.2, 1.6, 2))
       :sprinkle(flavor) => marks.ring(finger.at, mix(1, 3, settled), color_of(flavor) * 0.7)

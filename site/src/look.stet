@@ -42,4 +42,6 @@ pub fn Look.follow(edit self, chamber: Chamber, seconds: F32) {
   @flash = max(@flash - seconds * 0.8, 0)
 }
 
+pub fn Look.flinch(edit self) { @tension = 1 }
+
 pub fn Look.eat(edit self, flavor: Flavor) { (@flash, @last_meal) = (1, flavor) }

@@ -37,6 +37,12 @@ pub fn lips(world: World, mouth: Int) -> Vec2 {
   world.sea().to_window(world.colony.tentacles[mouth].points[0])
 }
 
+pub fn over(world: World, chamber: Int) -> Vec2 {
+  world.sea().to_window(world.colony.joints[chamber].at)
+}
+
+pub fn poke(edit world: World, chamber: Int) { tap(edit world, over(world, chamber)) }
+
 pub fn numbers(world: World) -> List<Int> { world.trips.numbered().map(((number, _)) => number) }
 
 pub fn trip_of(world: World, number: Int) -> Trip {

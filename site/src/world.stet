@@ -39,7 +39,7 @@ pub type World {
   // No touch or key reaches the gut except by way of a step.
   claim every pub method except [step] { identical(@colony.gut, old @colony.gut) }
   // Time, a drag or a new size of window never takes a finger off the glass, or puts one on it.
-  claim every pub method except [press, lift, lift_all, feed_next_mouth, toggle_neck_pinch] {
+  claim every pub method except [press, lift, cancel, lift_all, feed_next_mouth, toggle_neck_pinch] {
     every finger: Int {
       @fingers.gesture_of(finger) == (old @fingers).gesture_of(finger)
     }
@@ -147,6 +147,14 @@ pub fn World.drag(edit self, finger: Int, uv: Vec2) {
 }
 
 pub fn World.lift(edit self, finger: Int) {
+  claim @fingers.gesture_of(finger) is none and @fingers.keep_others(old @fingers, finger)
+
+  if @fingers.would_poke(finger) is some(chamber) { @colony.poke(chamber) }
+  @fingers.lift(finger)
+}
+
+// The browser has taken this touch away, so it's no poke, however short it was.
+pub fn World.cancel(edit self, finger: Int) {
   claim @fingers.gesture_of(finger) is none and @fingers.keep_others(old @fingers, finger)
 
   @fingers.lift(finger)
