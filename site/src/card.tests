@@ -1,9 +1,9 @@
-import random
+import random { Rng }
 import shading { vec2 }
 import ./anatomy { plan }
 import ./gut { Gut }
 import ./report { Report }
-import ./tank { jostle, lips, middle, numbers, run, run_until, tank_at, tap, trip_of }
+import ./tank { jostle, lips, middle, numbers, poke, run, run_until, tank_at, tap, trip_of }
 import ./world { World }
 
 fn says(world: World, number: Int) -> Text {
@@ -111,7 +111,9 @@ fn Watcher.watch(edit self, before: Gut, gut: Gut) {
 
   at = @path[@path.size - 1]
   if gut.morsels.first_where(morsel => morsel.id == @morsel?.id) is some(morsel) {
-    if morsel.chamber != at { @path.push(morsel.chamber) }
+    if morsel.chamber == at { return }
+    expect plan[at].parent == morsel.chamber or plan[morsel.chamber].parent == at
+    @path.push(morsel.chamber)
     return
   }
 
@@ -144,12 +146,24 @@ fn Watcher.words(self, colony: Colony) -> Text {
   rules.first_where(rule => rule.0)?.1 else "Heading for the hungriest."
 }
 
+// Pokes fall in any step, a beat's too, on a watched morsel's chamber and on those on either side.
+fn hurry(edit world: World, edit rng: Rng, watchers: [Watcher]) {
+  stem = world.colony.stem_chambers()
+  for watcher in watchers {
+    rank = stem.find(watcher.path.last() else continue) else continue
+    if rng.below(4) > 0 { continue }
+    for _ in 0..3 {
+      if stem.get(rank + rng.below(3) - 1) is some(at) { poke(edit world, at) }
+    }
+  }
+}
+
 test "two visitors' cards agree with a slow watcher in a crowd" {
   set_time_limit(600s)
   var heard = Set<Text>(), has_gone_back = false
   start = tank_at(25.0)
   expect start.colony.gut.morsels.all(morsel => morsel.flavor == :copepod)
-  for seed in 0..40 {
+  for seed in 0..50 {
     var rng = random.new(seed), world = copy start
     var watchers = [Watcher { flavor: :krill }, Watcher { flavor: :firefly }]
     for watcher in watchers {
@@ -158,6 +172,7 @@ test "two visitors' cards agree with a slow watcher in a crowd" {
 
     for tick in 0..45 * 60 {
       if tick % 30 == 0 { jostle(edit world, edit rng) }
+      if seed >= 40 { hurry(edit world, edit rng, watchers) }
       before = copy world.colony.gut
       world.step()
       for edit watcher in watchers {

@@ -1,3 +1,4 @@
+import random
 import shading { vec2 }
 import ./anatomy { neck_rank }
 import ./report { Report }
@@ -198,4 +199,22 @@ test "a poke that has lifted still squeezes if the window then loses the focus" 
   world.lift_all()
   world.step()
   expect has_squeezed(world, neck(world))
+}
+
+test "a crowd that drums on the stem drops no food, and can't stop the beat or starve the colony" {
+  set_time_limit(300s)
+  var world = tank_at(20.0), rng = random.new(1), hungers = List<Int>()
+  for _ in 0..60 * 60 {
+    stem = world.colony.stem_chambers()
+    released = world.plankton.released
+    for _ in 0..10 { poke(edit world, stem[rng.below(stem.size)]) }
+    expect world.plankton.released == released
+    world.step()
+    expect world.cards().is_empty()
+    hungers.push(world.colony.gut.chambers[0].body?.hunger else panic("there's no float"))
+  }
+
+  // The float's hunger changes at every beat, and at no other time.
+  beats = List.filled_by(hungers.size - 1, k => hungers[k] != hungers[k + 1]).count(it => it)
+  expect 239 <= beats <= 240 and world.colony.bell_vigor() > 0.4
 }
