@@ -5,6 +5,7 @@ import ./colony { Colony }
 import ./gut { Flavor }
 import ./look { color_of }
 import ./medusa { Medusa }
+import ./tank { trip_of }
 import ./visit { Visit }
 
 with test_tabs
@@ -291,4 +292,93 @@ test "a label names a mouth, and then a bell, and all the words fit on a phone" 
     box = visit.tab.bounding_box(css(part))
     expect box.x >= 0.0 and box.x + box.width <= 390.0
   }
+}
+
+fn visit_at(seconds: F64) -> Visit {
+  var visit = Visit(width: 800, height: 450)
+  visit.skip(seconds - 0.2)
+  visit
+}
+
+test "a poke's wave is seen to run from the neck toward the float" {
+  set_time_limit(480s)
+  var visit = visit_at(10.0)
+  visit.look_closely()
+  visit.skip(0.05)
+  chambers = visit.twin.colony.stem_chambers()[11..15].reversed()
+  visit.tab.set_gpu_drawing(true)
+  visit.next_frame()
+  relaxed = chambers.map(at => visit.color_beside(at, 1).b)
+  visit.tap(visit.neck())
+
+  // Each picture is taken just before the next chamber squeezes.
+  for turn, seconds in [0.1, 0.2, 0.2, 0.2] {
+    visit.skip(seconds)
+    visit.tab.set_gpu_drawing(true)
+    visit.next_frame()
+    for index in turn..4 {
+      expect (visit.color_beside(chambers[index], 1).b < relaxed[index] - 40) == (index == turn)
+    }
+  }
+
+  expect visit.tab.count(css(".trips li")) == 0
+}
+
+test "the tally is the same after a poke, and the morsel is seen in the next chamber" {
+  set_time_limit(480s)
+  var visit = visit_at(17.0)
+  visit.look_closely()
+  visit.skip(0.1)
+  expect visit.tab.texts(css("dd")) == ["42", "8", "34"]
+  visit.tap(visit.neck())
+  visit.next_frame()
+  expect visit.tab.texts(css("dd")) == ["42", "8", "34"]
+  visit.tab.set_gpu_drawing(true)
+  visit.next_frame()
+  colony = visit.twin.colony
+  index = colony.gut.morsels.find_where(morsel => morsel.chamber == colony.stem_chambers()[13])
+    else panic("it hasn't moved")
+  seen = colony.seen_morsels(visit.twin.sea())[index].at
+  expect glows(visit.color(seen), colony.gut.morsels[index].flavor)
+}
+
+type Ending = finger_up | mouse_up | cancelled | focus_lost
+
+test "a finger or a mouse pokes a card's morsel on, unless its touch is taken away" {
+  set_time_limit(960s)
+  ending = each(Ending.all)
+  var visit = visit_at(20.0)
+  visit.tap(vec2(0, 0))
+  visit.skip(4.0)
+  visit.look_closely()
+  visit.skip(0.1)
+  tab = visit.tab
+  expect tab.texts(css(".trips li span")) == ["10 squeezes"]
+  :in_gut(morsel) = trip_of(visit.twin, 1).stage else panic("it isn't in the gut")
+  (x, y) = visit.on_screen(visit.twin.colony.joints[morsel.chamber].at)
+  if ending is :mouse_up | :focus_lost {
+    tab.point_at(css("canvas"), x, y)
+    tab.pointer_down()
+  } else {
+    tab.finger_down(css("canvas"), x, y)
+  }
+
+  wait(50ms)
+  expect tab.is_visible(when_pinched)
+  match ending {
+    :finger_up => tab.finger_up()
+    :mouse_up => tab.pointer_up()
+    :cancelled => tab.cancel_touch()
+    :focus_lost => {
+      tab.hide()
+      tab.show()
+      tab.pointer_up()
+    }
+  }
+
+  // It's now 24.2 s, which is still before the beat.
+  wait(50ms)
+  squeezes = if ending is :finger_up | :mouse_up { 11 } else { 10 }
+  expect tab.texts(css(".trips li span")) == ["{squeezes} squeezes"]
+  expect not tab.is_visible(when_pinched)
 }

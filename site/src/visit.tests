@@ -31,6 +31,12 @@ pub fn Visit.next_frame(edit self) {
   for _ in 0..60 / @frames_per_second { @twin.step() }
 }
 
+// A chamber squeezes four times a second, so it takes more frames to look between two beats.
+pub fn Visit.look_closely(edit self) {
+  @frames_per_second = 20
+  @tab.set_frame_rate(20)
+}
+
 // Lets time go by, and draws nothing.
 pub fn Visit.skip(edit self, seconds: F64) {
   @tab.set_gpu_drawing(false)
