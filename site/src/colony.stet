@@ -61,6 +61,7 @@ pub fn Colony.step(edit self, pinches: [Pinch], sea: Sea, seconds: F32) {
   claim has_moved_fairly(old @gut, @gut)
   claim has_lost_nothing(old @gut, @gut)
   claim @gut.swallowed == old @gut.swallowed
+  claim every at in @pokes { (old @pokes).has(at) }
 
   @gut.pinch(pinches.map(pinch => pinch.chamber))
   has_moved_food = @answer_pokes()
@@ -85,8 +86,29 @@ pub fn Colony.poke(edit self, chamber: Size) { @pokes.push(chamber) }
 // Returns whether any food moved. A chamber that has just been given some keeps its poke for the
 // next step, and one that can't squeeze still flinches, so that the visitor gets an answer.
 fn Colony.answer_pokes(edit self) -> Bool {
+  claim if old @pokes.is_empty() { not result and identical(self, old self) }
+  claim every at in @pokes { (old @pokes).has(at) }
+  claim has_moved_fairly(old @gut, @gut) and has_lost_nothing(old @gut, @gut)
+  claim result or @gut.morsels == old @gut.morsels
+  claim @gut.swallowed == old @gut.swallowed and @gut.digested == old @gut.digested
+  claim @gut.chambers.size == old @gut.chambers.size
+  claim every at, was in old @gut.chambers {
+    @gut.chambers[at].parent == was.parent and @gut.chambers[at].is_pinched == was.is_pinched
+  }
+
   var fed = List<Size>()
   for at in replace(edit @pokes, []) {
+    // A morsel that has moved is in a chamber that won't squeeze in this step.
+    invariant @gut.morsels.size == old @gut.morsels.size and every index, was in old @gut.morsels {
+      now = @gut.morsels[index]
+      now == was
+        or (now == Morsel { ..was, chamber: now.chamber }
+          and fed.has(now.chamber)
+          and canal.are_neighbors(@gut.chambers, was.chamber, now.chamber)
+          and not @gut.chambers[was.chamber].is_pinched
+          and not @gut.chambers[now.chamber].is_pinched)
+    }
+
     has_food = @gut.load(at) > 0
     if fed.has(at) {
       @pokes.push(at)

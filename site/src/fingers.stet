@@ -29,6 +29,8 @@ pub fn Fingers.new() -> Fingers { Fingers {} }
 // This is none for a finger that isn't down.
 pub spec fn Fingers.gesture_of(self, id: Int) -> Gesture? { @down.get(id)?.doing }
 
+pub spec fn Fingers.steps_down(self, id: Int) -> Size? { @down.get(id)?.steps_down }
+
 pub spec fn Fingers.hold(self, chamber: Size) -> Bool {
   any id: Int { @gesture_of(id) == :pinch(chamber) }
 }

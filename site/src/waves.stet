@@ -151,6 +151,27 @@ pub fn Waves.beat(edit self, edit gut: Gut) {
 pub fn Waves.poke(edit self, edit gut: Gut, from: Size) -> Size? {
   require from < gut.chambers.size
 
+  // It squeezes just when it isn't shut and its hungrier side is open, whether it has food or not.
+  claim every to: Size { (result == to) == is_aimed(old gut, Squeeze { from, to }) }
+  claim if result is none { identical(gut, old gut) and identical(self, old self) }
+
+  // It passes on as many morsels as fit, and moves no others.
+  claim gut.swallowed == old gut.swallowed and gut.digested == old gut.digested
+  claim if result is some(to) {
+    went_by([Squeeze { from, to }], old gut.morsels, gut.morsels)
+      and (gut.load(from) == 0 or gut.load(to) == capacity)
+  }
+
+  // It leaves the chamber as a beat's squeeze would.
+  claim gut.chambers.size == old gut.chambers.size
+  claim if result is some(to) {
+    @last.squeezes == old @last.squeezes + [Squeeze { from, to }]
+      and @stalled == (old @stalled).filter(at => at != from)
+      and every at, was in old gut.chambers {
+        gut.chambers[at] == if at == from { Chamber { ..was, clenched_for: 2 } } else { was }
+      }
+  }
+
   to = try gut.aim(from)
   gut.squeeze(from)
   gut.clench(from, squeeze_beats)

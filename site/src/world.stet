@@ -38,8 +38,17 @@ pub type World {
 }
   // No touch or key reaches the gut except by way of a step.
   claim every pub method except [step] { identical(@colony.gut, old @colony.gut) }
+  // Only a finger that lifts pokes, so P doesn't, and nor does a touch that's taken away.
+  claim every pub method except [step, lift] { @colony.pokes == old @colony.pokes }
   // Time, a drag or a new size of window never takes a finger off the glass, or puts one on it.
-  claim every pub method except [press, lift, cancel, lift_all, feed_next_mouth, toggle_neck_pinch] {
+  claim every pub method except [
+    press,
+    lift,
+    cancel,
+    lift_all,
+    feed_next_mouth,
+    toggle_neck_pinch,
+  ] {
     every finger: Int {
       @fingers.gesture_of(finger) == (old @fingers).gesture_of(finger)
     }
@@ -98,6 +107,7 @@ pub fn World.step(edit self) {
 
   claim has_moved_fairly(old @colony.gut, @colony.gut)
   claim has_lost_nothing(old @colony.gut, @colony.gut)
+  claim every at in @colony.pokes { (old @colony.pokes).has(at) }
 
   claim @trips.go_on_from(old @trips, @plankton, @colony.gut)
 
@@ -127,6 +137,11 @@ pub fn World.step(edit self) {
 pub fn World.press(edit self, finger: Int, uv: Vec2, flavor: Flavor) {
   claim @fingers.gesture_of(finger) is not none and @fingers.keep_others(old @fingers, finger)
 
+  // A touch on the stem drops no food and starts no trip.
+  claim if @fingers.gesture_of(finger) is some(:pinch(_)) {
+    identical(@plankton, old @plankton) and identical(@trips, old @trips)
+  }
+
   @idle_steps = 0
   at = @sea().from_window(uv)
   match @colony.chamber_under(at) {
@@ -148,6 +163,16 @@ pub fn World.drag(edit self, finger: Int, uv: Vec2) {
 
 pub fn World.lift(edit self, finger: Int) {
   claim @fingers.gesture_of(finger) is none and @fingers.keep_others(old @fingers, finger)
+  claim identical(@plankton, old @plankton)
+
+  // It pokes just when it landed on the stem, no more than a third of a second ago.
+  claim if (old @fingers).gesture_of(finger) is some(:pinch(chamber))
+      and (old @fingers).steps_down(finger) is some(steps)
+      and steps * 3 <= 60 {
+    @colony.pokes == old @colony.pokes + [chamber]
+  } else {
+    identical(@colony, old @colony)
+  }
 
   if @fingers.would_poke(finger) is some(chamber) { @colony.poke(chamber) }
   @fingers.lift(finger)
