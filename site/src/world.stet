@@ -128,8 +128,17 @@ pub fn World.step(edit self) {
 
   @fingers.step(edit @plankton, seconds)
   @plankton.step(edit @colony, sea, seconds)
+  spec fed = @colony.gut
   @colony.step(@fingers.pinches(), sea, seconds)
   @trips.follow(@plankton, @colony.gut)
+
+  // A morsel that's just been eaten was in the gut once the mouths had swallowed.
+  prove every at, was in old @trips.slots {
+    if was?.stage is not some(:eaten(_)) and @trips.slots[at]?.stage is some(:eaten(meal)) {
+      fed.morsels.has(meal)
+    }
+  }
+
   @label = tour.next_tag(@label, @colony, sea, @seconds - head_start_seconds)
 }
 
