@@ -24,6 +24,12 @@ On a keyboard, F feeds a mouth, and P pinches the neck or lets it go.
     stet prove   # proves the claims
     stet test    # runs the tests, some of them in Chromium
 
+## A question for the owner
+
+Should a poke override a clench? In a colony that's left alone, about 23% of the stem's chambers are
+clenched at any moment, and another 15% point at one that is. The gut's rules let no food out of a
+clenched chamber or into one, so for now those pokes only flinch, and can't cut a stall short.
+
 ## Its rules
 
 - "Beyond" a pinch is the far side from the mouth that last swallowed a visitor's food, or from the
@@ -42,17 +48,18 @@ On a keyboard, F feeds a mouth, and P pinches the neck or lets it go.
 
 ### Pokes
 
-- A touch or a click that lands on the stem, and lifts within a third of a second by the tank's time,
-  is a poke. It pinches while it's down. P never pokes, and neither does a touch that's cancelled, or
-  ends because the window loses the focus.
+- A touch or a click that lands on the stem, and lifts within a third of a second by the tank's
+  time, is a poke. It pinches while it's down. P never pokes, and neither does a touch that's
+  cancelled, or ends because the window loses the focus.
 - When it lifts, the chamber that it landed on squeezes in the next step, a sixtieth of a second,
   even if it's empty. Its food goes the way that its arrowhead points. It counts as a squeeze of the
   beat before, so it stays clenched as those do, and runs on as a wave at the next.
 - The gut's rules outrank a poke. Only as much food goes as fits, the oldest first. A chamber doesn't
   squeeze if it's clenched, is still pinched by someone else, or has no hungrier side, or if that
-  side is pinched, clenched or full. It then only flinches, which moves nothing and starts no wave.
-- Pokes go in the order that they lifted, and never stall. A chamber that's waiting after a stall
-  can be poked once it has relaxed, and that's its turn.
+  side is pinched, clenched or full. It then only flinches: its walls narrow for a moment, unless
+  they're narrow already, but nothing moves and no wave starts.
+- Pokes go in the order that they lifted, and never stall, though their waves may. A chamber that's
+  waiting after a stall can be poked once it has relaxed, and that's its turn.
 - No morsel moves twice in a step. So when a poke has moved food, a beat that's due in that step
   waits for the next, and so does a poke of the chamber that the food went to. Later beats keep
   their times.
@@ -118,6 +125,17 @@ These are **proved** of each step that the page takes (world.stet, colony.stet a
   a lifted finger's food stops is only tested.
 - The tally's numbers add up (report.stet). Showing them is only tested.
 
+These are **proved** of pokes (world.stet, colony.stet and waves.stet), and all that's proved of the
+gut, of a step and of trips holds with them too:
+
+- A lift asks for a poke just when its finger was pinching, and had been down for twenty steps or
+  fewer, and the poke is of the chamber that it pinched. Nothing else asks for one. Counting those
+  steps, and telling a lift from a cancelled touch, are only tested.
+- Neither a touch on the stem nor its lift drops food or starts a trip.
+- A poked chamber squeezes just when it isn't pinched or clenched and its hungrier side is open. It
+  passes on as many morsels as fit, moves no others, and is left clenched. Otherwise the gut stays as
+  it was. That this happens in the next step, and runs on as a wave, is only tested.
+
 These are **proved** of trips (trip.stet, trips.stet and world.stet):
 
 - No two trips share a prey or a morsel. A trip's morsel is the first swallowed of its own prey, and
@@ -142,6 +160,10 @@ These are **only tested**:
   after it squeezes or stalls.
 - Once feeding stops and the stem is let go, every morsel is digested in the end.
 - The bells beyond a pinch fade and recover, all along a young stem and a full-grown one.
+- With no pokes, every prey and morsel goes where it used to. That's a checksum of three minutes of
+  rough handling, which was taken before there were pokes.
+- A crowd that drums on the stem can't stop the beat, or starve the colony. That's tried for a minute.
+- A chamber that can't squeeze flinches at a poke.
 - A crowd's food gets to the mouths, and doesn't push out one visitor's.
 - The buttons work while others touch the glass, and no touch scrolls or zooms the page.
 - A touch that's cancelled, or a window that loses the focus, lets go of the stem and stops the food.
@@ -155,8 +177,8 @@ These are **only tested**:
 - The words and buttons are whole and apart with three cards up, on five screens. The label keeps off
   the big bells on four, down to 360 by 640. In a smaller window it may graze them.
 - What's drawn, and what the placard says. The tests look in the picture for each kind of body, and
-  for morsels, prey, squeezes, stalls, pinches, marks and trails. They use a software GPU, and the
-  page hasn't been run on a real one.
+  for morsels, prey, squeezes, a poke's wave, stalls, pinches, marks and trails. They use a software
+  GPU, and the page hasn't been run on a real one.
 
 ## The code
 
