@@ -108,33 +108,37 @@ These are **proved** of a whole beat (waves.stet):
 
 - A morsel moves one chamber at most, and never into a pinch or out of one. It leaves the gut only
   as a meal. Each body that has room for a meal, and food in its chamber, eats one morsel.
-- A chamber tries to squeeze only into an open neighbor on its hungrier side. One that isn't shut,
-  and has food that it isn't eating, does try, if that side is open and empty, isn't a mouth, and
-  wasn't just squeezed into. When it tries in other cases is only tested.
+- A chamber tries to squeeze only into an open neighbor on its hungrier side.
+- Food doesn't lie still when the way is clear: its chamber tries to squeeze, unless it's pinched or
+  clenched, or its body is eating. The way is clear if the hungrier side is open and empty, isn't a
+  mouth, and wasn't just squeezed into. Whether a chamber tries at other times is only tested.
 - Waves that try for the same chamber meet head-on. They all stall, unless some are already waiting
   from a stall, and then just the one that has waited longest goes. Any other wave gets through, and
   passes on as many morsels as fit.
 
 These are **proved** of each step that the page takes (world.stet, colony.stet and fingers.stet):
 
-- Of the chambers that the step began with, just those that fingers hold are pinched. Finding the
-  chamber under a finger is only tested.
-- Of the morsels that it began with, none jumps a chamber or gets past a pinch, and none is gone
-  unless the body in its chamber has eaten. No count of morsels swallowed or digested goes down.
-- A finger that lifts holds nothing, and no touch or key changes what another finger is doing. That
-  a lifted finger's food stops is only tested.
+- A chamber is pinched just when a finger holds it, leaving aside one that grew in that step.
+- No morsel that was already in the gut jumps a chamber or gets past a pinch, and none is gone unless
+  the body in its chamber has eaten. No count of morsels swallowed or digested goes down.
+- A finger that lifts holds nothing. That its food stops is only tested.
+- No touch or key changes what another finger is doing. What's proved is that the other finger keeps
+  its pinch on the same chamber, or keeps its kind of food. Which finger the stem follows isn't
+  proved, and REVIEWS.md has a case where it goes wrong.
 - The tally's numbers add up (report.stet). Showing them is only tested.
 
-These are **proved** of pokes (world.stet, colony.stet and waves.stet), and all that's proved of the
-gut, of a step and of trips holds with them too:
+These are **proved** of pokes (world.stet, colony.stet and waves.stet). The proofs about the gut, a
+step and trips cover pokes too.
 
-- A lift asks for a poke just when its finger was pinching, and had been down for twenty steps or
-  fewer, and the poke is of the chamber that it pinched. Nothing else asks for one. Counting those
-  steps, and telling a lift from a cancelled touch, are only tested.
-- Neither a touch on the stem nor its lift drops food or starts a trip.
-- A poked chamber squeezes just when it isn't pinched or clenched and its hungrier side is open. It
-  passes on as many morsels as fit, moves no others, and is left clenched. Otherwise the gut stays as
-  it was. That this happens in the next step, and runs on as a wave, is only tested.
+- A pinching finger that lifts within a third of a second asks for a poke of the chamber that it
+  pinched. Nothing else asks for one. Timing the touch, and telling a lift from a cancelled touch,
+  are only tested.
+- A poke never drops food or starts a trip. That's proved as the finger lands and as it lifts. That
+  no food falls from it in between isn't proved.
+- When a poke is carried out, its chamber squeezes just if it isn't pinched or clenched and its
+  hungrier side is open. It passes on as many morsels as fit, moves no others, and is left clenched.
+  Otherwise the gut stays as it was. It's only tested that the next step carries out the poke that
+  was asked for, and that the squeeze runs on as a wave.
 
 These are **proved** of trips (trip.stet, trips.stet and world.stet):
 
@@ -145,14 +149,16 @@ These are **proved** of trips (trip.stet, trips.stet and world.stet):
   up by one in just the steps in which the morsel changes chamber.
 - A trip ends as eaten just when its morsel leaves the gut, and the body in its last chamber has had
   a meal in that step. It gets away just when none of its prey was swallowed and none is left.
-- A new trip takes the lowest free number, or else that of the one that ended earliest. No touch, key
-  or resizing disturbs a trip that's under way, and a step removes one just eight seconds after its
-  end. That a touch on the water starts one, and a pinch doesn't, is only tested.
+- A new trip takes the lowest free number, or else that of the one that ended earliest. That a touch
+  on the water starts one is only tested.
+- No touch, key or resizing disturbs a trip that's under way. One that has ended goes just eight
+  seconds later, unless a new trip takes its number first.
 
 A trip can only read the plankton and the gut, and the compiler holds it to that.
 
-The proofs are about calls that return. An index or a sum that the compiler can't prove safe is
-**checked at run time**. No proof covers motion, drawing or the page's handlers.
+No proof covers motion, drawing or the page's handlers, or whether a touch has landed on the stem,
+and on which chamber. The proofs are about calls that return. An index or a sum that the compiler
+can't prove safe is **checked at run time**.
 
 These are **only tested**:
 
@@ -162,9 +168,11 @@ These are **only tested**:
 - The bells beyond a pinch fade and recover, all along a young stem and a full-grown one.
 - With no pokes, every prey and morsel goes where it used to. That's a checksum of three minutes of
   rough handling, which was taken before there were pokes.
-- A crowd that drums on the stem can't stop the beat, or starve the colony. That's tried for a minute.
+- A crowd that drums on the stem can't stop the beat, or starve the colony. That's tried for a minute,
+  with taps that take no time. Real ones can starve the big bells (REVIEWS.md).
 - A chamber that can't squeeze flinches at a poke.
-- A crowd's food gets to the mouths, and doesn't push out one visitor's.
+- A crowd's food gets to the mouths, and doesn't push out one visitor's. That's tried with the crowd
+  in a corner, and can fail when the two are close (REVIEWS.md).
 - The buttons work while others touch the glass, and no touch scrolls or zooms the page.
 - A touch that's cancelled, or a window that loses the focus, lets go of the stem and stops the food.
 - The colony grows and releases medusae. Unless it's held or was lately dragged, its chambers stay
@@ -173,7 +181,8 @@ These are **only tested**:
   near it, lures wild copepods. That's tried for five minutes on a young colony, and for seven on a
   full-grown one, on three shapes of screen. Over hours, a body may reach starvation for a
   moment.
-- A card's words, which are compared with a slow watcher's, and who wears its number.
+- The words and the count that a card shows, which are compared with a slow watcher's, and who wears
+  its number.
 - The words and buttons are whole and apart with three cards up, on five screens. The label keeps off
   the big bells on four, down to 360 by 640. In a smaller window it may graze them.
 - What's drawn, and what the placard says. The tests look in the picture for each kind of body, and
