@@ -34,7 +34,7 @@ The tank is 1600 by 900, places are in pixels, and times count from when the col
   it. Each taps four times a second, and is down for a tenth of a second, so every touch is a poke.
 - Right answer: README says that a crowd that drums on the stem can't starve the colony.
 - What it did: all ten big bells ended dark, at the greatest hunger, 1000. Five fingers, spread along
-  the stem at about three taps a second each, left nine there. In Chromium, with three fingers taking
+  the stem at about three taps a second each, left eight there. In Chromium, with three fingers taking
   turns on the neck alone, the advice ended as "Its bells have faded."
 - The ticket has a poke pinch while it's down, so the owner may prefer to drop README's promise.
 
