@@ -45,6 +45,8 @@ clenched chamber or into one, so for now those pokes only flinch, and can't cut 
 - A shoal comes by every forty seconds, counted from when the last finger lifted.
 - Food lasts forty seconds in the water, which holds 200 prey. When it's full, new food takes the
   place of some in the thickest patch.
+- **Rules for crowds don't touch a lone visitor.** With one finger at a time, and water that's never
+  full, every prey and morsel keeps to the course that the tests have on record.
 
 ### Pokes
 
@@ -64,7 +66,6 @@ clenched chamber or into one, so for now those pokes only flinch, and can't cut 
   waits for the next, and so does a poke of the chamber that the food went to. Later beats keep
   their times.
 - **A poke never drops food or starts a trip.**
-- **With no pokes, nothing changes.** Every prey and morsel goes where it did before there were any.
 
 ### Trips
 
@@ -166,8 +167,8 @@ These are **only tested**:
   after it squeezes or stalls.
 - Once feeding stops and the stem is let go, every morsel is digested in the end.
 - The bells beyond a pinch fade and recover, all along a young stem and a full-grown one.
-- With no pokes, every prey and morsel goes where it used to. That's a checksum of three minutes of
-  rough handling, which was taken before there were pokes.
+- With one finger at a time, every prey and morsel keeps its course. That's a checksum of five minutes
+  of taps, holds, drags, pokes and keys.
 - A crowd that drums on the stem can't stop the beat, or starve the colony. That's tried for a minute,
   with taps that take no time. Real ones can starve the big bells (REVIEWS.md).
 - A chamber that can't squeeze flinches at a poke.

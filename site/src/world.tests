@@ -1,4 +1,4 @@
-import random
+import random { Rng }
 import ./anatomy { plan }
 import ./body { Role }
 import ./gut { Morsel }
@@ -426,19 +426,33 @@ fn World.checksum(self, before: Int) -> Int {
   sum
 }
 
-// The checksum was taken from the program before it had pokes. The crowd acts every 21 steps, so
-// its shortest holds are just too long to be pokes.
-test "with no pokes, every prey and morsel goes where it always did" {
+// One visitor taps, holds or drags the water or the stem, or uses a key, and then lets go.
+fn World.take_turn(edit self, edit rng: Rng, tick: Int) {
+  (uv, flavor) = (vec2(F32(rng.float()), F32(rng.float())), Flavor.all[rng.below(3)])
+  match (tick % 150, rng.below(8)) {
+    (0, 0..=2) => @press(1, uv, flavor)
+    (0, 3..=5) => _ = @press_stem(1, rng.below(46))
+    (0, 6) => @feed_next_mouth(flavor)
+    (0, 7) => @toggle_neck_pinch()
+    (5 | 60, 0..=2) => @lift(1)
+    (30, 0..=3) => @drag(1, uv)
+    (90, 0..=3) => @cancel(1)
+    (140, _) => @lift_all()
+    else => {}
+  }
+}
+
+// The checksum is a record of what the program did, and not something to take again when it fails.
+test "with one finger at a time and room in the water, every prey and morsel goes where it did" {
   set_time_limit(300s)
-  var world = World(1600, 900), rng = random.new(2), sum = 0
-  for tick in 0..180 * 60 {
-    if tick % 21 == 0 { jostle(edit world, edit rng) }
-    if tick % 700 is 100 | 105 { world.toggle_neck_pinch() }
-    if tick % 900 == 300 { _ = world.press_stem(7, rng.below(46)) }
-    if tick % 900 == 305 { world.lift_all() }
+  var world = World(1600, 900), rng = random.new(2), sum = 0, pokes = 0
+  for tick in 0..300 * 60 {
+    world.take_turn(edit rng, tick)
+    pokes += world.colony.pokes.size
     world.step()
+    expect world.plankton.prey.size < 200
     sum = world.checksum(sum)
   }
 
-  expect sum == 985_971_458
+  expect pokes > 10 and sum == 140_933_100
 }
