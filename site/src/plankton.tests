@@ -1,3 +1,5 @@
+import ./tank { pixel, run, tank_at, tap }
+
 test "food from the far corner finds a tentacle, is swallowed once, and colors a body" {
   var colony = Colony(Sea(160, 100, 0.0)), plankton = Plankton()
   plankton.release(vec2(-70, 44), :firefly)
@@ -44,4 +46,22 @@ test "each step tells which prey were swallowed in it, and the morsels that they
     swallows.filter(swallow => swallow.morsel.flavor != :copepod).sorted_by(swallow => swallow.prey)
   expect dropped.map(swallow => (swallow.prey, swallow.morsel.flavor, swallow.morsel.chamber))
     == [(0, :krill, far.mouth), (1, :firefly, near.mouth)]
+}
+
+test "beside two held fingers, each of a tap's prey is swallowed or lasts its forty seconds" {
+  set_time_limit(120s)
+  var world = tank_at(10.0)
+  world.press(1, pixel(800, 450), :krill)
+  world.press(2, pixel(832, 450), :krill)
+  run(edit world, 30.0)
+  expect world.plankton.prey.size >= most_prey - 1
+
+  first = world.plankton.released
+  tap(edit world, pixel(1120, 450), flavor: :firefly)
+  var swallowed = 0
+  for _ in 0..40 * 60 {
+    world.step()
+    swallowed += world.plankton.swallows.count(swallow => first <= swallow.prey < first + 6)
+    expect swallowed + world.plankton.prey.count(prey => first <= prey.id < first + 6) == 6
+  }
 }

@@ -15,6 +15,8 @@ pub fn tank_at(seconds: F64) -> World {
   world
 }
 
+pub fn pixel(x: Int, y: Int) -> Vec2 { vec2(F32(x) / 1600, F32(y) / 900) }
+
 pub fn run(edit world: World, seconds: F64) {
   for _ in 0..((seconds * 60.0).round().to_int() else panic("that's no time")) { world.step() }
 }
