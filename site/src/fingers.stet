@@ -4,7 +4,7 @@ import ./colony { Colony, Pinch }
 import ./gut { Flavor }
 import ./look { color_of }
 import ./marks { Marks }
-import ./plankton { Plankton }
+import ./plankton { Plankton, Source }
 
 const food_per_tap = 6
 const food_per_second = 7
@@ -12,7 +12,7 @@ const food_per_second = 7
 // A third of a second.
 const longest_poke_steps = 20
 
-pub type Gesture = pinch(chamber: Size) | sprinkle(flavor: Flavor)
+pub type Gesture = pinch(chamber: Size) | sprinkle(flavor: Flavor, source: Source)
 
 // `owed` is the food that's due to fall from the finger, which may be a fraction.
 data Finger { at: Vec2, doing: Gesture, steps_down: Size = 0, owed: F32 = 0 }
@@ -50,10 +50,12 @@ pub fn Fingers.pinch(edit self, id: Int, at: Vec2, chamber: Size) {
 
 // The first food falls at once, since a quick tap may be over before the next step.
 pub fn Fingers.sprinkle(edit self, id: Int, at: Vec2, flavor: Flavor, edit plankton: Plankton) {
-  claim @gesture_of(id) == :sprinkle(flavor) and @keep_others(old self, id)
+  claim @gesture_of(id) == :sprinkle(flavor, :touch(old plankton.released))
+  claim @keep_others(old self, id)
 
-  @down[id] = Finger { at, doing: :sprinkle(flavor) }
-  for _ in 0..food_per_tap { plankton.release(at, flavor) }
+  source = Source.touch(plankton.released)
+  @down[id] = Finger { at, doing: :sprinkle(flavor, source) }
+  for _ in 0..food_per_tap { plankton.release(at, flavor, source) }
 }
 
 pub fn Fingers.move(edit self, id: Int, at: Vec2) {
@@ -98,11 +100,11 @@ pub fn Fingers.step(edit self, edit plankton: Plankton, seconds: F32) {
 
   for _, edit finger in @down {
     finger.steps_down += 1
-    :sprinkle(flavor) = finger.doing else continue
+    :sprinkle(flavor, source) = finger.doing else continue
     finger.owed += food_per_second * seconds
     if finger.owed >= 1 {
       finger.owed -= 1
-      plankton.release(finger.at, flavor)
+      plankton.release(finger.at, flavor, source)
     }
   }
 }
@@ -113,7 +115,7 @@ pub fn Fingers.mark(self, edit marks: Marks, colony: Colony) {
     settled = smoothstep(0, 12, F32(finger.steps_down))
     match finger.doing {
       :pinch(chamber) => marks.ring(colony.joints[chamber].at, mix(7, 4, settled), rgb(1.2, 1.6, 2))
-      :sprinkle(flavor) => marks.ring(finger.at, mix(1, 3, settled), color_of(flavor) * 0.7)
+      :sprinkle(flavor, _) => marks.ring(finger.at, mix(1, 3, settled), color_of(flavor) * 0.7)
     }
   }
 }

@@ -26,12 +26,15 @@ const near_chambers = 8
 // `along` counts a tentacle's links from the lips.
 data Hook { tentacle: Size, along: F32 }
 
+// A touch goes by the id of its first prey, since a browser gives a finger's id to later touches.
+pub type Source = wild | touch(first_prey: Size)
+
 // Prey are numbered in the order that they were released.
 pub type Prey {
   pub readonly id: Size,
   pub readonly at: Vec2,
   pub readonly flavor: Flavor,
-  is_wild: Bool,
+  source: Source,
   velocity: Vec2,
   phase: F32,
   age: F32 = 0,
@@ -54,11 +57,26 @@ pub type Plankton {
 
 pub fn Plankton.new() -> Plankton { Plankton {} }
 
-pub fn Plankton.release(edit self, at: Vec2, flavor: Flavor, is_wild: Bool = false) {
+spec fn Plankton.share_of(self, source: Source) -> Int {
+  @prey.count(prey => prey.source == source)
+}
+
+pub fn Plankton.release(edit self, at: Vec2, flavor: Flavor, source: Source) {
+  // A touch with six or fewer in the water never loses one while another touch has more than six.
+  claim if any other in old @prey {
+    other.source != :wild and (old self).share_of(other.source) > 6
+  } {
+    every was in old @prey {
+      if was.source != :wild and (old self).share_of(was.source) <= 6 {
+        any prey in @prey { prey.id == was.id }
+      }
+    }
+  }
+
   if @prey.size == most_prey { @make_room() }
   velocity = direction(@chance() * tau) * (3 + @chance() * 7)
   phase = @chance() * tau
-  @prey.push(Prey { id: @released, at, flavor, is_wild, velocity, phase })
+  @prey.push(Prey { id: @released, at, flavor, source, velocity, phase })
   @released += 1
 }
 
@@ -82,7 +100,7 @@ pub fn Plankton.send_shoal(edit self, sea: Sea) {
   side: F32 = if @chance() < 0.5 { -1 } else { 1 }
   for _ in 0..shoal_size {
     at = vec2(side * (sea.size.x * 0.5 + 2 + @chance() * 30), (@chance() - 0.5) * sea.size.y)
-    @release(at, flavor, is_wild: true)
+    @release(at, flavor, :wild)
   }
 }
 
@@ -129,7 +147,7 @@ fn Plankton.answer_lures(edit self, colony: Colony, cut_off: [Int], seconds: F32
     if cut_off.has(number) { continue }
     enough = (colony.looks[tentacle.mouth].signal - 0.3) * 11 * burden
     if @chance() < seconds and F32(@food_near(tentacle, colony)) < enough {
-      @release(tentacle.point_at(12) + direction(@chance() * tau) * 15, :copepod, is_wild: true)
+      @release(tentacle.point_at(12) + direction(@chance() * tau) * 15, :copepod, :wild)
     }
   }
 }
@@ -157,7 +175,7 @@ fn Prey.swim(edit self, tentacles: [Tentacle], cut_off: [Int], sea: Sea, seconds
 fn Prey.nearest_hook(self, tentacles: [Tentacle], cut_off: [Int]) -> Hook {
   var nearest = Hook { tentacle: 0, along: 0 }, least: F32 = 1e30
   for number, tentacle in tentacles {
-    if @is_wild and cut_off.has(number) { continue }
+    if @source == :wild and cut_off.has(number) { continue }
     for link, point in tentacle.points {
       distance = (point - @at).length_squared()
       if distance < least {
@@ -187,7 +205,7 @@ fn Plankton.reel_in(edit self, edit colony: Colony, seconds: F32) {
     if along == 0 and colony.swallow(mouth, prey.flavor) {
       morsel = colony.gut.morsels.last() else panic("it has just been swallowed")
       @swallows.push(Swallow { prey: prey.id, morsel })
-      if not prey.is_wild { @last_fed = hook.tentacle }
+      if prey.source != :wild { @last_fed = hook.tentacle }
       continue
     }
 

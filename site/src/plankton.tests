@@ -1,8 +1,9 @@
 import ./tank { pixel, run, tank_at, tap }
+import ./world { World }
 
 test "food from the far corner finds a tentacle, is swallowed once, and colors a body" {
   var colony = Colony(Sea(160, 100, 0.0)), plankton = Plankton()
-  plankton.release(vec2(-70, 44), :firefly)
+  plankton.release(vec2(-70, 44), :firefly, :touch(0))
   var ids = Set<Size>(), was_digested = false
   for tick in 0..50 * 60 {
     sea = Sea(160, 100, F64(tick) / 60.0)
@@ -21,9 +22,9 @@ test "food from the far corner finds a tentacle, is swallowed once, and colors a
 test "in crowded water, new food takes the place of older food" {
   sea = Sea(160, 100, 0.0)
   var colony = Colony(sea), plankton = Plankton()
-  for _ in 0..300 { plankton.release(vec2(-70, 44), :krill) }
+  for _ in 0..300 { plankton.release(vec2(-70, 44), :krill, :touch(0)) }
   plankton.step(edit colony, sea, 1.0 / 60.0)
-  for _ in 0..5 { plankton.release(vec2(-70, 44), :firefly) }
+  for _ in 0..5 { plankton.release(vec2(-70, 44), :firefly, :touch(300)) }
   expect plankton.prey.size == 200
   expect plankton.prey.count(prey => prey.flavor == :firefly) == 5
 }
@@ -32,8 +33,8 @@ test "each step tells which prey were swallowed in it, and the morsels that they
   sea = Sea(160, 100, 0.0)
   var colony = Colony(sea), plankton = Plankton(), swallows = List<Swallow>()
   (near, far) = (copy colony.tentacles[1], copy colony.tentacles[4])
-  plankton.release(far.point_at(20), :krill)
-  plankton.release(near.point_at(0), :firefly)
+  plankton.release(far.point_at(20), :krill, :touch(0))
+  plankton.release(near.point_at(0), :firefly, :touch(1))
   for _ in 0..20 * 60 {
     plankton.step(edit colony, sea, 1.0 / 60.0)
     colony.step([], sea, 1.0 / 60.0)
@@ -64,4 +65,66 @@ test "beside two held fingers, each of a tap's prey is swallowed or lasts its fo
     swallowed += world.plankton.swallows.count(swallow => first <= swallow.prey < first + 6)
     expect swallowed + world.plankton.prey.count(prey => first <= prey.id < first + 6) == 6
   }
+}
+
+// The slow way to tell whose prey are whose, which doesn't ask them. `touches` has the number of
+// the touch that dropped each, and `places` has where each touch landed.
+type Ledger { touches: Map<Int, Int> = Map(), places: List<Vec2> = [], spared: Int = 0 }
+
+fn Ledger.shares(self, prey: [Prey]) -> List<Int> {
+  var shares = List.filled(@places.size, 0)
+  for one in prey {
+    if @touches.get(one.id) is some(touch) { shares[touch] += 1 }
+  }
+
+  shares
+}
+
+// Looks at what a touch or a step has done to the water. Only visitors drop krill here, as no shoal
+// comes.
+fn Ledger.audit(edit self, before: Plankton, after: Plankton, held: [Int]) {
+  new = after.prey.filter(prey => prey.id >= before.released and prey.flavor == :krill)
+  for prey in new {
+    @touches[prey.id] = held.min_by(touch => (@places[touch] - prey.at).length())
+      else panic("it fell from nobody's finger")
+  }
+
+  left = Set.of(after.prey.map(prey => prey.id) + after.swallows.map(swallow => swallow.prey))
+  lost = before.prey.filter(prey => not left.has(prey.id) and prey.age < 39.9)
+  if lost.is_empty() { return }
+  most = @shares(before.prey + new)
+  least = @shares(after.prey.filter(prey => prey.id < before.released))
+  if least.all(share => share <= 6) { return }
+  for prey in lost {
+    if @touches.get(prey.id) is some(touch) { expect most[touch] > 6 }
+  }
+
+  @spared += most.count(share => 0 < share <= 6)
+}
+
+test "wherever a crowd taps, holds and lifts, only a touch with plenty loses any while there's one" {
+  set_time_limit(300s)
+  var world = tank_at(10.0), rng = random.new(each(0..12))
+  var ledger = Ledger {}, held = Map<Int, Int>()
+  middle = vec2(F32(rng.float()), F32(rng.float())) * 0.6 + 0.2
+  for tick in 0..30 * 60 {
+    // The first four fingers mostly hold, and the others tap. Each has its own place.
+    if tick % 20 == 0 {
+      finger = rng.below(8)
+      uv = middle + direction(F32(finger) * tau / 8) * (if finger < 4 { 0.03 } else { 0.19 })
+      before = copy world.plankton
+      world.lift(finger)
+      world.press(finger, uv, :krill)
+      held[finger] = ledger.places.size
+      ledger.places.push(world.sea().from_window(uv))
+      ledger.audit(before, world.plankton, [held[finger]])
+      if finger >= 4 or rng.below(4) == 0 { world.lift(finger) }
+    }
+
+    before = copy world.plankton
+    world.step()
+    ledger.audit(before, world.plankton, held.values())
+  }
+
+  expect ledger.spared > 100
 }

@@ -72,7 +72,7 @@ pub fn World.new(width: Int, height: Int) -> World {
   for number, mouth in world.colony.members(:mouth) {
     below = world.colony.joints[mouth].at + vec2(0, 26)
     for _ in 0..5 {
-      world.plankton.release(below, Flavor.all[number % 3], is_wild: true)
+      world.plankton.release(below, Flavor.all[number % 3], :wild)
     }
   }
 
