@@ -44,7 +44,9 @@ clenched chamber or into one, so for now those pokes only flinch, and can't cut 
   food would make a visitor's matter less.
 - A shoal comes by every forty seconds, counted from when the last finger lifted.
 - Food lasts forty seconds in the water, which holds 200 prey. When it's full, new food takes the
-  place of some in the thickest patch.
+  place of some in the thickest patch. But **a touch with six or fewer in the water never loses one
+  while another touch has more than six,** whether or not that finger is still down. Each F counts as
+  a touch, and wild food doesn't. So a crowd of quick taps may still push out a tap among them.
 - **Rules for crowds don't touch a lone visitor.** With one finger at a time, and water that's never
   full, every prey and morsel keeps to the course that the tests have on record.
 
@@ -128,6 +130,12 @@ These are **proved** of each step that the page takes (world.stet, colony.stet a
   proved, and REVIEWS.md has a case where it goes wrong.
 - The tally's numbers add up (report.stet). Showing them is only tested.
 
+This is **proved** of the water (plankton.stet):
+
+- New food always goes in, and never takes the place of a prey whose touch has six or fewer there,
+  while another touch has more than six. It's only tested that each prey is put down to the right
+  touch, that nothing else takes one early, and that the thickest patch gives way otherwise.
+
 These are **proved** of pokes (world.stet, colony.stet and waves.stet). The proofs about the gut, a
 step and trips cover pokes too.
 
@@ -172,8 +180,7 @@ These are **only tested**:
 - A crowd that drums on the stem can't stop the beat, or starve the colony. That's tried for a minute,
   with taps that take no time. Real ones can starve the big bells (REVIEWS.md).
 - A chamber that can't squeeze flinches at a poke.
-- A crowd's food gets to the mouths, and doesn't push out one visitor's. That's tried with the crowd
-  in a corner, and can fail when the two are close (REVIEWS.md).
+- A crowd's food gets to the mouths.
 - The buttons work while others touch the glass, and no touch scrolls or zooms the page.
 - A touch that's cancelled, or a window that loses the focus, lets go of the stem and stops the food.
 - The colony grows and releases medusae. Unless it's held or was lately dragged, its chambers stay

@@ -128,3 +128,34 @@ test "wherever a crowd taps, holds and lifts, only a touch with plenty loses any
 
   expect ledger.spared > 100
 }
+
+// Fills the water with these, in order, each in its own patch, and the rest with thin wild food.
+// Returns whose prey gives way to one more.
+fn loser_among(patches: [(Source, Int)]) -> Source {
+  var plankton = Plankton()
+  for index, (source, count) in patches {
+    for _ in 0..count { plankton.release(vec2(F32(index) * 12, 0), :krill, source) }
+  }
+
+  for index in plankton.prey.size..200 {
+    plankton.release(vec2(F32(index) * 12, 0), :copepod, :wild)
+  }
+
+  before = copy plankton.prey
+  plankton.release(vec2(0, 50), :firefly, :touch(200))
+  lost = before.filter(was => not plankton.prey.any(prey => prey.id == was.id))
+  expect lost.size == 1 and plankton.prey.size == 200
+  lost[0].source
+}
+
+test "the thickest patch gives way, but not a touch of six while another has seven" {
+  (tap, other, third) = (Source.touch(0), Source.touch(6), Source.touch(20))
+  expect loser_among([(tap, 6), (other, 4), (other, 3)]) == other
+  expect loser_among([(tap, 6), (other, 3), (other, 3)]) == tap
+  expect loser_among([(tap, 6), (tap, 1), (other, 5), (other, 5)]) == tap
+  expect loser_among([(tap, 6), (other, 4), (other, 4), (third, 5), (third, 2)]) == third
+
+  // Wild food is nobody's touch, so it's never spared, and no touch is spared on its account.
+  expect loser_among([(tap, 6), (other, 4), (other, 3), (:wild, 5)]) == :wild
+  expect loser_among([(tap, 6), (:wild, 5)]) == tap
+}

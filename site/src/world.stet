@@ -71,9 +71,7 @@ pub fn World.new(width: Int, height: Int) -> World {
   var world = World { colony: Colony(Sea(width, height, 0.0)), width, height }
   for number, mouth in world.colony.members(:mouth) {
     below = world.colony.joints[mouth].at + vec2(0, 26)
-    for _ in 0..5 {
-      world.plankton.release(below, Flavor.all[number % 3], :wild)
-    }
+    for _ in 0..5 { world.plankton.release(below, Flavor.all[number % 3], :wild) }
   }
 
   while world.seconds < head_start_seconds { world.step() }
