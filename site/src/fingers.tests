@@ -2,7 +2,7 @@ import random
 import shading { vec2 }
 import ./anatomy { neck_rank }
 import ./report { Report }
-import ./tank { far_corner, middle, numbers, over, poke, run, tank_at, tap, trip_of }
+import ./tank { far_corner, middle, numbers, over, pixel, poke, run, tank_at, tap, trip_of }
 import ./world { World }
 
 // The stem's chamber that's this many ahead of the neck, toward the float.
@@ -217,4 +217,42 @@ test "a crowd that drums on the stem drops no food, and can't stop the beat or s
   // The float's hunger changes at every beat, and at no other time.
   beats = List.filled_by(hungers.size - 1, k => hungers[k] != hungers[k + 1]).count(it => it)
   expect 239 <= beats <= 240 and world.colony.bell_vigor() > 0.4
+}
+
+fn is_under(world: World, chamber: Int, uv: Vec2) -> Bool {
+  (over(world, chamber) - uv).length() < 0.001
+}
+
+// Returns the chamber that the finger takes.
+fn grab(edit world: World, finger: Int, uv: Vec2) -> Int {
+  chamber = world.colony.chamber_under(world.sea().from_window(uv)) else panic("that's water")
+  world.press(finger, uv, :krill)
+  chamber
+}
+
+test "the stem stays with the finger that drags it when an earlier one leaves the water or the stem" {
+  (first, is_cancelled) = (each(pixel(48, 700), pixel(1347, 250)), each(false, true))
+  var world = tank_at(10.0)
+  world.press(1, first, :firefly)
+  expect world.cards().is_empty() == (first == pixel(1347, 250))
+  (resting, dragged) =
+    (grab(edit world, 2, pixel(1407, 503)), grab(edit world, 3, pixel(1399, 301)))
+  world.drag(3, pixel(320, 270))
+  run(edit world, 2.0)
+  if is_cancelled { world.cancel(1) } else { world.lift(1) }
+  released = world.plankton.released
+  for _ in 0..30 {
+    world.step()
+    expect is_under(world, dragged, pixel(320, 270))
+  }
+
+  world.drag(3, pixel(200, 600))
+  run(edit world, 0.5)
+  expect is_under(world, dragged, pixel(200, 600))
+  expect world.colony.gut.chambers[resting].is_pinched
+  expect world.plankton.prey.all(prey => prey.id < released or prey.flavor != :firefly)
+
+  world.lift(3)
+  world.step()
+  expect is_under(world, resting, pixel(1407, 503))
 }
