@@ -23,6 +23,7 @@ pub type Fingers { down: Map<Int, Finger> = Map() }
   claim every method except [pinch, sprinkle, lift] {
     every id: Int { @gesture_of(id) == (old self).gesture_of(id) }
   }
+  claim every method except [pinch, sprinkle, lift] { @pinchers() == (old self).pinchers() }
 
 pub fn Fingers.new() -> Fingers { Fingers {} }
 
@@ -35,15 +36,21 @@ pub spec fn Fingers.hold(self, chamber: Size) -> Bool {
   any id: Int { @gesture_of(id) == :pinch(chamber) }
 }
 
-// Whether every other finger is still doing what it was.
+// The fingers that pinch, in the order that the stem is pulled to them.
+pub spec fn Fingers.pinchers(self) -> List<Int> {
+  @down.entry_list().filter(entry => entry.value.doing is :pinch(_)).map(entry => entry.key)
+}
+
+// Whether every other finger is still doing what it was, and their pinches are in the same order.
 pub spec fn Fingers.keep_others(self, before: Fingers, id: Int) -> Bool {
   every other: Int {
     other == id or @gesture_of(other) == before.gesture_of(other)
-  }
+  } and @pinchers().filter(other => other != id) == before.pinchers().filter(other => other != id)
 }
 
 pub fn Fingers.pinch(edit self, id: Int, at: Vec2, chamber: Size) {
   claim @gesture_of(id) == :pinch(chamber) and @keep_others(old self, id)
+  claim @pinchers().last() == id
 
   @down[id] = Finger { at, doing: :pinch(chamber) }
 }
@@ -88,6 +95,8 @@ pub fn Fingers.is_down(self, id: Int) -> Bool { @down.has(id) }
 
 pub fn Fingers.pinches(self) -> List<Pinch> {
   claim every at: Size { result.any(pinch => pinch.chamber == at) == @hold(at) }
+  claim result.map(pinch => some(Gesture.pinch(pinch.chamber)))
+    == @pinchers().map(id => @gesture_of(id))
 
   @down.values().filter_map(finger => {
     :pinch(chamber) = finger.doing else return none

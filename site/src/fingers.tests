@@ -256,3 +256,56 @@ test "the stem stays with the finger that drags it when an earlier one leaves th
   world.step()
   expect is_under(world, resting, pixel(1407, 503))
 }
+
+// The P key is finger 4 here.
+data Hold { finger: Int, chamber: Int, uv: Vec2 }
+
+test "whoever lands, drags or lifts, the stem is under the last pinch to begin of those still held" {
+  set_time_limit(120s)
+  var world = tank_at(0.0), rng = random.new(each(0..5)), holds = List<Hold>()
+  for _ in 0..600 {
+    (finger, uv) = (rng.below(4), vec2(F32(rng.float()), F32(rng.float())))
+    match rng.below(10) {
+      // A finger may land while it seems to be down, if the browser never told of its lifting.
+      0..=4 => {
+        landing = if rng.below(3) == 0 {
+          uv
+        } else {
+          over(world, world.colony.stem_chambers()[rng.below(46)])
+        }
+
+        holds.retain(hold => hold.finger != finger)
+        if world.colony.chamber_under(world.sea().from_window(landing)) is some(chamber) {
+          holds.push(Hold { finger, chamber, uv })
+        }
+
+        world.press(finger, landing, :krill)
+        world.drag(finger, uv)
+      }
+      5 => {
+        world.drag(finger, uv)
+        for edit hold in holds {
+          if hold.finger == finger { hold.uv = uv }
+        }
+      }
+      6..=7 => {
+        if rng.below(2) == 0 { world.lift(finger) } else { world.cancel(finger) }
+        holds.retain(hold => hold.finger != finger)
+      }
+      8 => {
+        if holds.any(hold => hold.finger == 4) {
+          holds.retain(hold => hold.finger != 4)
+        } else {
+          holds.push(Hold { finger: 4, chamber: neck(world), uv: over(world, neck(world)) })
+        }
+
+        world.toggle_neck_pinch()
+      }
+      else => world.feed_next_mouth(:krill)
+    }
+
+    world.step()
+    if holds.last() is some(last) { expect is_under(world, last.chamber, last.uv) }
+    expect holds.all(hold => world.colony.gut.chambers[hold.chamber].is_pinched)
+  }
+}

@@ -1,5 +1,4 @@
 import ./tank { pixel, run, tank_at, tap }
-import ./world { World }
 
 test "food from the far corner finds a tentacle, is swallowed once, and colors a body" {
   var colony = Colony(Sea(160, 100, 0.0)), plankton = Plankton()
