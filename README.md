@@ -37,8 +37,9 @@ clenched chamber or into one, so for now those pokes only flinch, and can't cut 
   goes to any mouth, so someone who feeds both sides keeps both lit.
 - A wave that has stalled goes first at its next meeting, and the other waits with no red rays, so
   they can't jam for good.
-- The stem doesn't stretch. One finger can drag it out from under another, whose pinch then holds
-  from afar until it lifts.
+- The stem doesn't stretch. Where pinches pull apart, it stays under the one that began last, of
+  those still held. P counts as one. The others hold from afar.
+- **No touch on the water, landing or lifting, changes which pinch the stem follows.**
 - F takes the mouths in turn, and P pinches only the neck. No touch lets go of P's pinch.
 - The bells may fade when nobody's there, mostly for a few seconds in the first minute. More wild
   food would make a visitor's matter less.
@@ -126,8 +127,9 @@ These are **proved** of each step that the page takes (world.stet, colony.stet a
   the body in its chamber has eaten. No count of morsels swallowed or digested goes down.
 - A finger that lifts holds nothing. That its food stops is only tested.
 - No touch or key changes what another finger is doing. What's proved is that the other finger keeps
-  its pinch on the same chamber, or keeps its kind of food. Which finger the stem follows isn't
-  proved, and REVIEWS.md has a case where it goes wrong.
+  its pinch on the same chamber, or keeps its kind of food.
+- The fingers stay in the order that they landed, whoever comes or goes, and their pinches are listed
+  in that order. That the stem ends up under the last is only tested.
 - The tally's numbers add up (report.stet). Showing them is only tested.
 
 This is **proved** of the water (plankton.stet):

@@ -151,7 +151,8 @@ fn Colony.grow(edit self) {
   @looks.push(Look {})
 }
 
-// The colony goes as fast as its bells are fed, and nowhere while it's held.
+// The colony goes as fast as its bells are fed, and nowhere while it's held. Where pinches pull
+// apart, the last one has its way.
 fn Colony.swim(edit self, pinches: [Pinch], sea: Sea, seconds: F32) {
   speed = if pinches.is_empty() { mix(0.3, 2.4, @bell_vigor()) } else { 0 }
   @stem.relax(seconds)

@@ -17,13 +17,13 @@ pub type Gesture = pinch(chamber: Size) | sprinkle(flavor: Flavor, source: Sourc
 // `owed` is the food that's due to fall from the finger, which may be a fraction.
 data Finger { at: Vec2, doing: Gesture, steps_down: Size = 0, owed: F32 = 0 }
 
-// `down` is keyed by the browser's id for each pointer.
+// `down` is keyed by the browser's id for each pointer, and is in the order that they landed.
 pub type Fingers { down: Map<Int, Finger> = Map() }
   // A finger goes on with what it began, wherever it moves and however long it stays.
-  claim every method except [pinch, sprinkle, lift] {
+  claim every method except [pinch, sprinkle, land, lift] {
     every id: Int { @gesture_of(id) == (old self).gesture_of(id) }
   }
-  claim every method except [pinch, sprinkle, lift] { @pinchers() == (old self).pinchers() }
+  claim every method except [pinch, sprinkle, land, lift] { @in_order() == (old self).in_order() }
 
 pub fn Fingers.new() -> Fingers { Fingers {} }
 
@@ -36,33 +36,36 @@ pub spec fn Fingers.hold(self, chamber: Size) -> Bool {
   any id: Int { @gesture_of(id) == :pinch(chamber) }
 }
 
-// The fingers that pinch, in the order that the stem is pulled to them.
-pub spec fn Fingers.pinchers(self) -> List<Int> {
-  @down.entry_list().filter(entry => entry.value.doing is :pinch(_)).map(entry => entry.key)
-}
+pub spec fn Fingers.in_order(self) -> List<Int> { @down.keys() }
 
-// Whether every other finger is still doing what it was, and their pinches are in the same order.
+// Whether every other finger is still doing what it was, and they're in the same order.
 pub spec fn Fingers.keep_others(self, before: Fingers, id: Int) -> Bool {
   every other: Int {
     other == id or @gesture_of(other) == before.gesture_of(other)
-  } and @pinchers().filter(other => other != id) == before.pinchers().filter(other => other != id)
+  } and @in_order().filter(other => other != id) == before.in_order().filter(other => other != id)
 }
 
 pub fn Fingers.pinch(edit self, id: Int, at: Vec2, chamber: Size) {
   claim @gesture_of(id) == :pinch(chamber) and @keep_others(old self, id)
-  claim @pinchers().last() == id
+  claim @in_order().last() == id
 
-  @down[id] = Finger { at, doing: :pinch(chamber) }
+  @land(id, Finger { at, doing: :pinch(chamber) })
 }
 
 // The first food falls at once, since a quick tap may be over before the next step.
 pub fn Fingers.sprinkle(edit self, id: Int, at: Vec2, flavor: Flavor, edit plankton: Plankton) {
   claim @gesture_of(id) == :sprinkle(flavor, :touch(old plankton.released))
-  claim @keep_others(old self, id)
+  claim @keep_others(old self, id) and @in_order().last() == id
 
   source = Source.touch(plankton.released)
-  @down[id] = Finger { at, doing: :sprinkle(flavor, source) }
+  @land(id, Finger { at, doing: :sprinkle(flavor, source) })
   for _ in 0..food_per_tap { plankton.release(at, flavor, source) }
+}
+
+// A browser may never tell of a lift, and then the same id lands again, as the latest finger.
+fn Fingers.land(edit self, id: Int, finger: Finger) {
+  @lift(id)
+  @down[id] = finger
 }
 
 pub fn Fingers.move(edit self, id: Int, at: Vec2) {
@@ -76,7 +79,7 @@ pub fn Fingers.scale(edit self, factor: Vec2) {
 pub fn Fingers.lift(edit self, id: Int) {
   claim @gesture_of(id) is none and @keep_others(old self, id)
 
-  _ = @down.swap_remove(id)
+  @down.retain((other, _) => other != id)
 }
 
 // The chamber that this finger would poke, if it lifted now.
@@ -95,8 +98,9 @@ pub fn Fingers.is_down(self, id: Int) -> Bool { @down.has(id) }
 
 pub fn Fingers.pinches(self) -> List<Pinch> {
   claim every at: Size { result.any(pinch => pinch.chamber == at) == @hold(at) }
-  claim result.map(pinch => some(Gesture.pinch(pinch.chamber)))
-    == @pinchers().map(id => @gesture_of(id))
+  claim result.map(pinch => pinch.chamber) == @in_order().filter_map(id => {
+    if @gesture_of(id) is some(:pinch(chamber)) { some(chamber) } else { none }
+  })
 
   @down.values().filter_map(finger => {
     :pinch(chamber) = finger.doing else return none

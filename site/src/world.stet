@@ -40,7 +40,8 @@ pub type World {
   claim every pub method except [step] { identical(@colony.gut, old @colony.gut) }
   // Only a finger that lifts pokes, so P doesn't, and nor does a touch that's taken away.
   claim every pub method except [step, lift] { @colony.pokes == old @colony.pokes }
-  // Time, a drag or a new size of window never takes a finger off the glass, or puts one on it.
+  // Time, a drag or a new size of window never takes a finger off the glass, puts one on it, or
+  // changes their order.
   claim every pub method except [
     press,
     lift,
@@ -49,7 +50,7 @@ pub type World {
     feed_next_mouth,
     toggle_neck_pinch,
   ] {
-    every finger: Int {
+    @fingers.in_order() == (old @fingers).in_order() and every finger: Int {
       @fingers.gesture_of(finger) == (old @fingers).gesture_of(finger)
     }
   }
@@ -143,6 +144,7 @@ pub fn World.step(edit self) {
 // `uv` runs from (0, 0) to (1, 1) across the window.
 pub fn World.press(edit self, finger: Int, uv: Vec2, flavor: Flavor) {
   claim @fingers.gesture_of(finger) is not none and @fingers.keep_others(old @fingers, finger)
+  claim @fingers.in_order().last() == finger
 
   // A touch on the stem drops no food and starts no trip.
   claim if @fingers.gesture_of(finger) is some(:pinch(_)) {
@@ -210,6 +212,7 @@ pub fn World.feed_next_mouth(edit self, flavor: Flavor) {
 pub fn World.toggle_neck_pinch(edit self) {
   claim @fingers.is_down(pinching_key) != old @fingers.is_down(pinching_key)
   claim @fingers.keep_others(old @fingers, pinching_key)
+  claim if @fingers.is_down(pinching_key) { @fingers.in_order().last() == pinching_key }
 
   neck = @colony.stem_chambers()[neck_rank]
   if @fingers.is_down(pinching_key) {
