@@ -148,3 +148,36 @@ test "a key shows each sign on the stem, with a few words" {
     expect tab.name_of(css(".legend li:nth-child({row + 1}) svg")) == sign
   }
 }
+
+test "a food's button is still there for one finger when another's card has come up" {
+  set_time_limit(480s)
+  var visit = Visit(width: 667, height: 375)
+  (tab, glass) = (visit.tab, css("html"))
+  visit.skip(9.8)
+  button = tab.bounding_box("Sea fireflies")
+  tab.finger_down(glass, 333.0, 187.0)
+  visit.skip(0.2)
+  tab.finger_down(glass, button.x + button.width / 2.0, button.y + button.height / 2.0, finger: 2)
+  tab.finger_up(finger: 2)
+  expect tab.texts(css("[aria-pressed=true]")) == ["Sea fireflies"]
+  expect tab.count(css(".trips li")) == 1
+}
+
+test "the buttons stay put through a pinch, the hunger after it, and three cards" {
+  set_time_limit(480s)
+  (width, height) = each((736, 414), (740, 360), (744, 1133), (820, 1180))
+  var visit = Visit(width, height)
+  tab = visit.tab
+  visit.skip(9.8)
+  buttons = tab.bounding_boxes(css("button"))
+  for (seconds, mood) in [(40.0, Mood.pinched), (0.2, Mood.hungry)] {
+    tab.press("p")
+    visit.skip(seconds)
+    expect tab.is_visible(mood.words) and tab.bounding_boxes(css("button")) == buttons
+  }
+
+  for cards in 1..=3 {
+    tab.press("f")
+    expect tab.count(css(".trips li")) == cards and tab.bounding_boxes(css("button")) == buttons
+  }
+}
