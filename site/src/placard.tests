@@ -1,6 +1,6 @@
 import shading { vec2 }
-import test_tabs { css }
-import ./report { Mood }
+import test_tabs { BoundingBox, BrowserTab, css }
+import ./report { Mood, Report }
 import ./visit { Visit }
 
 with test_tabs
@@ -115,6 +115,17 @@ test "a tap on a card drops food in the water behind it" {
   expect visit.color(prey.at).g > 200
 }
 
+fn expect_whole_and_apart(tab: BrowserTab, width: Int, height: Int) {
+  boxes = tab.bounding_boxes(css(".trips li, .legend li, hgroup, .tally, footer > div"))
+  expect boxes.size == 7 + tab.count(css(".trips li"))
+  expect not tab.overflows_horizontally(css(".trips li, footer > div"))
+  for index, box in boxes {
+    expect box.x >= 0.0 and box.x + box.width <= F64(width)
+    expect box.y >= 0.0 and box.y + box.height <= F64(height)
+    expect not boxes[..index].any(other => other.overlaps(box))
+  }
+}
+
 test "with three cards up, all the words and buttons are whole and apart" {
   set_time_limit(480s)
   var visit = Visit()
@@ -125,17 +136,8 @@ test "with three cards up, all the words and buttons are whole and apart" {
   for (width, height) in [(1280, 720), (390, 844), (844, 390), (320, 568), (1080, 1920)] {
     tab.resize(width, height)
     visit.skip(0.8)
-    boxes = tab.bounding_boxes(css(".trips li, .legend li, hgroup, .tally, footer > div"))
-    expect boxes.size == 10 and tab.count(css(".tag")) == 0
-    for number in 1..=3 {
-      expect not tab.overflows_horizontally(css("li.trip-{number}"))
-    }
-
-    for index, box in boxes {
-      expect box.x >= 0.0 and box.x + box.width <= F64(width)
-      expect box.y >= 0.0 and box.y + box.height <= F64(height)
-      expect not boxes[..index].any(other => other.overlaps(box))
-    }
+    expect tab.count(css(".trips li")) == 3 and tab.count(css(".tag")) == 0
+    expect_whole_and_apart(tab, width, height)
   }
 }
 
@@ -179,5 +181,60 @@ test "the buttons stay put through a pinch, the hunger after it, and three cards
   for cards in 1..=3 {
     tab.press("f")
     expect tab.count(css(".trips li")) == cards and tab.bounding_boxes(css("button")) == buttons
+  }
+}
+
+// Which widths make a row wrap depends on the fonts, so these come in small steps, both ways up.
+fn windows() -> List<(Int, Int)> {
+  var all: List<(Int, Int)> = [(320, 568), (390, 844), (1600, 900), (2560, 720), (3840, 2160)]
+  for width in 640..=1000 by 20 { all.extend([(width, 360), (width, 1180)]) }
+  for width in 1100..=2000 by 150 { all.push((width, 600)) }
+  all
+}
+
+// Leaves the advice saying this, with no card up.
+fn bring_about(edit visit: Visit, mood: Mood) {
+  match mood {
+    :content => {}
+    :pinched => visit.tab.press("p")
+    :hungry => {
+      visit.tab.press("p")
+      visit.skip(40.0)
+      visit.tab.press("p")
+    }
+    :stuffed => {
+      visit.press(vec2(-25, 0))
+      visit.press(vec2(6, 0), finger: 2)
+      visit.watch_until(colony => Report(colony).mood == :stuffed)
+      for _ in 0..120 {
+        if not visit.twin.cards().is_empty() { visit.skip(1.0) }
+      }
+    }
+  }
+
+  visit.skip(0.2)
+}
+
+test "in any window, the buttons have one place, whatever the advice says, with cards or none" {
+  set_time_limit(960s)
+  var places = Map<(Int, Int), List<BoundingBox>>()
+  for mood in Mood.all {
+    var visit = Visit()
+    tab = visit.tab
+    bring_about(edit visit, mood)
+    for cards in [0, 3] {
+      for _ in 0..cards { tab.press("f") }
+      expect tab.is_visible(mood.words) and tab.count(css(".trips li")) == cards
+      for (width, height) in windows() {
+        tab.resize(width, height)
+        buttons = tab.bounding_boxes(css("button"))
+        expect buttons.size == 3 and places.get_or_insert((width, height), buttons) == buttons
+        expect_whole_and_apart(tab, width, height)
+      }
+
+      tab.click("Sea fireflies")
+    }
+
+    tab.close()
   }
 }
