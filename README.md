@@ -43,6 +43,8 @@ clenched chamber or into one, so for now those pokes only flinch, and can't cut 
 - F takes the mouths in turn, and P pinches only the neck. No touch lets go of P's pinch.
 - The bells may fade when nobody's there, mostly for a few seconds in the first minute. More wild
   food would make a visitor's matter less.
+- In a window of any one size, the food buttons stay in one place, whatever the cards and the advice
+  say.
 - A shoal comes by every forty seconds, counted from when the last finger lifted.
 - Food lasts forty seconds in the water, which holds 200 prey. When it's full, new food takes the
   place of some in the thickest patch. But **a touch with six or fewer in the water never loses one
@@ -193,8 +195,10 @@ These are **only tested**:
   moment.
 - The words and the count that a card shows, which are compared with a slow watcher's, and who wears
   its number.
-- The words and buttons are whole and apart with three cards up, on five screens. The label keeps off
-  the big bells on four, down to 360 by 640. In a smaller window it may graze them.
+- The buttons stay in one place, and the words and buttons are whole and apart. That's tried in fifty
+  windows, from 320 by 568 up, under each advice, with three cards and with none.
+- The label keeps off the big bells on four screens, down to 360 by 640. In a smaller window it may
+  graze them.
 - What's drawn, and what the placard says. The tests look in the picture for each kind of body, and
   for morsels, prey, squeezes, a poke's wave, stalls, pinches, marks and trails. They use a software
   GPU, and the page hasn't been run on a real one.

@@ -111,7 +111,8 @@ hgroup p, .keys, .tally dt { color: var(--faint); font-size: 0.8rem; }
 .tally div + div::before { content: "="; position: absolute; top: 0.2rem; left: -1.2rem; color: var(--faint); }
 .tally div:last-child::before { content: "+"; }
 
-.segmented { pointer-events: auto; border-radius: 2rem; background: #06122bcc; }
+/* The buttons end the footer's last row, and keep to its corner even when they have it to themselves. */
+.segmented { margin-left: auto; pointer-events: auto; border-radius: 2rem; background: #06122bcc; }
 .segmented button { min-height: 2.8rem; padding-inline: 1.1rem; border-radius: 2rem; color: var(--faint); }
 .segmented button[aria-pressed="true"] { color: white; background: #16305a; box-shadow: inset 0 0 0 1px var(--food); }
 .segmented button::before { content: ""; width: 0.6rem; height: 0.6rem; border-radius: 50%; background: var(--food); box-shadow: 0 0 0.6rem var(--food); }
@@ -130,6 +131,7 @@ hgroup p, .keys, .tally dt { color: var(--faint); font-size: 0.8rem; }
 @media (max-width: 40rem) {
   main > header, main > footer { gap: 0.2rem; padding: 0.5rem; }
   main > footer { flex-direction: column; align-items: center; text-align: center; }
+  .segmented { margin-left: 0; }
 
   /* The title and the tally share a row, which leaves room for the key above the colony. */
   hgroup { flex: 1; }

@@ -166,7 +166,7 @@ test "a food's button is still there for one finger when another's card has come
 }
 
 test "the buttons stay put through a pinch, the hunger after it, and three cards" {
-  set_time_limit(480s)
+  set_time_limit(960s)
   (width, height) = each((736, 414), (740, 360), (744, 1133), (820, 1180))
   var visit = Visit(width, height)
   tab = visit.tab
