@@ -14,6 +14,14 @@ pub fn Report.new(colony: Colony) -> Report {
   claim result.swallowed == colony.gut.swallowed and result.in_gut == colony.gut.morsels.size
   claim result.swallowed == result.in_gut + result.digested
 
+  // The advice never says that there's plenty while a visitor can see a bell going without.
+  claim if result.mood == :stuffed {
+    every at in colony.members(:bell) { colony.looks.get(at) is some(look) and look.vigor >= 0.1 }
+  }
+
+  claim (result.mood == :pinched) == any chamber in colony.gut.chambers { chamber.is_pinched }
+  claim (result.mood == :hungry) == (result.mood != :pinched and colony.bell_vigor() < 0.5)
+
   gut = colony.gut
   Report {
     swallowed: gut.swallowed,
