@@ -43,6 +43,10 @@ clenched chamber or into one, so for now those pokes only flinch, and can't cut 
 - F takes the mouths in turn, and P pinches only the neck. No touch lets go of P's pinch.
 - The bells may fade when nobody's there, mostly for a few seconds in the first minute. More wild
   food would make a visitor's matter less.
+- The advice is the first of these that's true: "Pinched shut" while anything pinches, "Its bells
+  have faded" while they average under half their brightness, "Plenty for all" while the gut holds
+  over two morsels to every three chambers and no bell is dark, and otherwise the ordinary advice.
+  A bell is dark under a tenth of its full brightness. Brightness here is its `vigor`, from 0 to 1.
 - In a window of any one size, the food buttons stay in one place, whatever the cards and the advice
   say.
 - A shoal comes by every forty seconds, counted from when the last finger lifted.
@@ -133,6 +137,9 @@ These are **proved** of each step that the page takes (world.stet, colony.stet a
 - The fingers stay in the order that they landed, whoever comes or goes, and their pinches are listed
   in that order. That the stem ends up under the last is only tested.
 - The tally's numbers add up (report.stet). Showing them is only tested.
+- The advice is "Pinched shut" just when a chamber is pinched, and otherwise "Its bells have faded"
+  just when their average is under a half. It's never "Plenty for all" while a bell is dark. Finding
+  the bells, taking their average, and that a feast does bring "Plenty for all" are only tested.
 
 This is **proved** of the water (plankton.stet):
 

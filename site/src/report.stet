@@ -1,6 +1,9 @@
 // What the placard says about the colony.
 import ./colony { Colony }
 
+// A bell with less than this is dark.
+const least_lit_vigor = 0.1
+
 pub table Mood | words: Str {
   content      | "Tap the water to drop food. Hold the stem to pinch it shut."
   pinched      | "Pinched shut. No food gets past your finger until you let go."
@@ -34,6 +37,7 @@ pub fn Report.new(colony: Colony) -> Report {
 fn mood_of(colony: Colony) -> Mood {
   gut = colony.gut
   if gut.chambers.any(chamber => chamber.is_pinched) { return :pinched }
-  if gut.morsels.size > gut.chambers.size * 2 / 3 { return :stuffed }
-  if colony.bell_vigor() < 0.5 { :hungry } else { :content }
+  if colony.bell_vigor() < 0.5 { return :hungry }
+  are_all_lit = colony.members(:bell).all(at => colony.looks[at].vigor >= least_lit_vigor)
+  if are_all_lit and gut.morsels.size > gut.chambers.size * 2 / 3 { :stuffed } else { :content }
 }
