@@ -1,6 +1,6 @@
 import shading { vec2 }
 import ./gut { Flavor }
-import ./tank { far_corner, lips, middle, numbers, run, run_until, tank_at, tap, trip_of }
+import ./tank { far_corner, lips, middle, numbers, pixel, run, run_until, tank_at, tap, trip_of }
 import ./world { World }
 
 fn marked(world: World, number: Int) -> Int {
@@ -110,4 +110,21 @@ test "a trip goes on through lifting, growth, dragging and resizing" {
   world.lift_all()
   expect numbers(world) == [1] and trip_of(world, 1).stage is :in_gut(_)
   run_until(edit world, later => trip_of(later, 1).stage is :eaten(_))
+}
+
+test "a tap two seconds after an ending only feeds, and one after four takes its number" {
+  var world = tank_at(20.0)
+  for uv in [pixel(800, 450), pixel(48, 700), pixel(1550, 850)] { tap(edit world, uv) }
+  run(edit world, 12.0)
+  cards = world.cards()
+  expect cards[2].words() == "A swimming bell ate it."
+  expect not trip_of(world, 1).has_ended() and not trip_of(world, 2).has_ended()
+
+  before = world.plankton.prey.size
+  tap(edit world, pixel(800, 450), flavor: :firefly)
+  expect world.plankton.prey.size == before + 6 and world.cards() == cards
+  run(edit world, 2.0)
+  expect world.cards()[2] == cards[2]
+  tap(edit world, pixel(800, 450), flavor: :firefly)
+  expect world.cards()[2].flavor == :firefly and world.cards()[2].words() == "Swimming to a mouth."
 }
