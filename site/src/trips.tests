@@ -128,3 +128,25 @@ test "a tap two seconds after an ending only feeds, and one after four takes its
   tap(edit world, pixel(800, 450), flavor: :firefly)
   expect world.cards()[2].flavor == :firefly and world.cards()[2].words() == "Swimming to a mouth."
 }
+
+test "when someone taps or presses F at every step, each ending is up for just three seconds" {
+  set_time_limit(240s)
+  is_key = each(false, true)
+  var world = tank_at(20.0), steps_read = [0, 0, 0], endings = 0
+  for _ in 0..60 * 60 {
+    if is_key { world.feed_next_mouth(:krill) } else { tap(edit world, middle) }
+    for number in numbers(world) {
+      edit steps = steps_read[number - 1]
+      if trip_of(world, number).has_ended() {
+        steps += 1
+      } else if steps > 0 {
+        expect steps == 3 * 60
+        (steps, endings) = (0, endings + 1)
+      }
+    }
+
+    world.step()
+  }
+
+  expect endings >= 3
+}

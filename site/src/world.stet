@@ -59,11 +59,12 @@ pub type World {
   claim every slot in @trips.slots {
     if slot?.stage is some(:in_gut(morsel)) { @colony.gut.morsels.has(morsel) }
   }
-  // Only food starts a trip, and nothing that a visitor does disturbs one that's under way.
+  // Only food starts a trip, and nothing that a visitor does disturbs one that's under way, or
+  // ended less than three seconds ago.
   claim every pub method except [step, press, feed_next_mouth] { identical(@trips, old @trips) }
   claim every pub method except [step] {
     every at, was in old @trips.slots {
-      if was?.stage is some(:swimming | :in_gut(_)) { @trips.slots[at] == was }
+      if was is some(trip) and (trip.stage is :swimming | :in_gut(_) or trip.steps_since_end < 3 * 60) { @trips.slots[at] == was }
     }
   }
 
