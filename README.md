@@ -79,8 +79,8 @@ clenched chamber or into one, so for now those pokes only flinch, and can't cut 
 ### Trips
 
 - A touch on the water, or F, starts a trip. It takes the lowest free number of 1, 2 and 3, or else
-  that of the trip that ended earliest, the lowest in a tie. If all three are under way, it only
-  feeds.
+  that of the trip that ended earliest, the lowest in a tie. But a trip keeps its number for at least
+  three seconds after its end. A touch or F that finds no number only feeds.
 - The six prey that the touch drops at once are marked, until the first to be swallowed becomes the
   trip's morsel. That wears the number, and leaves a trail. Each move that it makes is one squeeze.
 - Under way, the card says the first of these that's true: it isn't swallowed yet, its chamber or
@@ -90,7 +90,7 @@ clenched chamber or into one, so for now those pokes only flinch, and can't cut 
 - A trip ends when its morsel is digested, or all six prey have vanished, and in no other way. So
   one that's stuck behind P keeps its number, with no time limit. The body that ate it wears the
   number, or else the medusa that this meal let go. Eight seconds after the end, the card, the trail
-  and the number go.
+  and the number go, unless a new trip has taken it.
 - **A card never lies.** Its morsel came from its own touch and is on no other card, its count is
   that morsel's moves, and the body that it names digested it.
 - **Following only watches.** It changes where no prey or morsel goes.
@@ -169,10 +169,10 @@ These are **proved** of trips (trip.stet, trips.stet and world.stet):
   up by one in just the steps in which the morsel changes chamber.
 - A trip ends as eaten just when its morsel leaves the gut, and the body in its last chamber has had
   a meal in that step. It gets away just when none of its prey was swallowed and none is left.
-- A new trip takes the lowest free number, or else that of the one that ended earliest. That a touch
-  on the water starts one is only tested.
-- No touch, key or resizing disturbs a trip that's under way. One that has ended goes just eight
-  seconds later, unless a new trip takes its number first.
+- A new trip takes the lowest free number, or else that of the one that ended earliest, if that was
+  at least three seconds ago. That a touch on the water starts one is only tested.
+- No touch, key or resizing disturbs a trip that's under way, or ended less than three seconds ago.
+  One that has ended goes just eight seconds later, unless a new trip takes its number first.
 
 A trip can only read the plankton and the gut, and the compiler holds it to that.
 

@@ -4,6 +4,7 @@ import ./plankton { Plankton }
 import ./trip { Handful, Trip }
 
 const most_trips = 3
+const steps_kept_after_end = 3 * 60
 const steps_shown_after_end = 8 * 60
 
 // Trip 1 is in the first slot, and so on. A slot is empty while its number is free.
@@ -50,7 +51,7 @@ pub fn Trips.numbered(self) -> List<(Int, Trip)> {
   all
 }
 
-// Does nothing if every number belongs to a trip that's under way.
+// Does nothing if every number belongs to a trip that's under way, or has only just ended.
 pub fn Trips.start(edit self, food: Handful) {
   proved require every slot in @slots {
     if slot is some(trip) { trip.food.end <= food.first }
@@ -66,11 +67,16 @@ pub fn Trips.start(edit self, food: Handful) {
 fn Trips.slot_to_take(self) -> Size? {
   claim if @slots.find_where(slot => slot is none) is some(free) { result == free }
   claim if result is some(at) {
-    at < 3 and @slots[at]?.stage is not some(:swimming | :in_gut(_))
+    at < 3
+      and if @slots[at] is some(taken) {
+        taken.stage is :eaten(_) | :got_away and taken.steps_since_end >= 3 * 60
+      }
   }
 
   claim every slot in @slots {
-    if slot is some(ended) and ended.stage is :eaten(_) | :got_away {
+    if slot is some(ended)
+        and ended.stage is :eaten(_) | :got_away
+        and ended.steps_since_end >= 3 * 60 {
       result is some(at)
         and if @slots[at] is some(taken) { taken.steps_since_end >= ended.steps_since_end }
     }
@@ -79,13 +85,14 @@ fn Trips.slot_to_take(self) -> Size? {
   var earliest: Size? = none, longest = -1
   for at, slot in @slots {
     invariant if earliest is some(best) {
-      best < at and @slots[best]?.steps_since_end == longest
+      best < at and @slots[best]?.steps_since_end == longest and longest >= steps_kept_after_end
     } else {
       longest == -1
     }
 
     trip = slot else return at
-    if trip.has_ended() and trip.steps_since_end > longest {
+    has_been_read = trip.has_ended() and trip.steps_since_end >= steps_kept_after_end
+    if has_been_read and trip.steps_since_end > longest {
       (earliest, longest) = (at, trip.steps_since_end)
     }
   }
