@@ -24,23 +24,19 @@ On a keyboard, F feeds a mouth, and P pinches the neck or lets it go.
     stet prove   # proves the claims
     stet test    # runs the tests, some of them in Chromium
 
-## A question for the owner
-
-Should a poke override a clench? In a colony that's left alone, about 23% of the stem's chambers are
-clenched at any moment, and another 15% point at one that is. The gut's rules let no food out of a
-clenched chamber or into one, so for now those pokes only flinch, and can't cut a stall short.
-
 ## Its rules
 
 - "Beyond" a pinch is the far side from the mouth that last swallowed a visitor's food, or from the
   fifth until one has. Wild food shuns the mouths there, and the others lure more. A visitor's food
-  goes to any mouth, so someone who feeds both sides keeps both lit.
+  goes to any mouth, so someone who feeds both sides keeps both lit. A pinch just where the last-fed
+  mouth branches off can fade the bells on both sides.
 - A wave that has stalled goes first at its next meeting, and the other waits with no red rays, so
   they can't jam for good.
 - The stem doesn't stretch. Where pinches pull apart, it stays under the one that began last, of
   those still held. P counts as one. The others hold from afar.
 - **No touch on the water, landing or lifting, changes which pinch the stem follows.**
-- F takes the mouths in turn, and P pinches only the neck. No touch lets go of P's pinch.
+- F takes the mouths in turn, and P pinches only the neck. No touch lets go of P's pinch, but a
+  window that loses the focus does, along with every touch.
 - The bells may fade when nobody's there, mostly for a few seconds in the first minute. More wild
   food would make a visitor's matter less.
 - The advice is the first of these that's true: "Pinched shut" while anything pinches, "Its bells
@@ -52,8 +48,8 @@ clenched chamber or into one, so for now those pokes only flinch, and can't cut 
 - A shoal comes by every forty seconds, counted from when the last finger lifted.
 - Food lasts forty seconds in the water, which holds 200 prey. When it's full, new food takes the
   place of some in the thickest patch. But **a touch with six or fewer in the water never loses one
-  while another touch has more than six,** whether or not that finger is still down. Each F counts as
-  a touch, and wild food doesn't. So a crowd of quick taps may still push out a tap among them.
+  while another touch has more than six,** whether or not that finger is still down. Each F counts
+  as a touch, and wild food doesn't. So a crowd of quick taps may still push out a tap among them.
 - **Rules for crowds don't touch a lone visitor.** With one finger at a time, and water that's never
   full, every prey and morsel keeps to the course that the tests have on record.
 
@@ -69,6 +65,9 @@ clenched chamber or into one, so for now those pokes only flinch, and can't cut 
   squeeze if it's clenched, is still pinched by someone else, or has no hungrier side, or if that
   side is pinched, clenched or full. It then only flinches: its walls narrow for a moment, unless
   they're narrow already, but nothing moves and no wave starts.
+- A poke never overrides a clench, so it can't cut a stall short. In a colony that's left alone, over
+  a third of the stem's chambers are clenched at any moment, or point at one that is.
+- Taps that overlap so that the stem is always pinched are a pinch, and can starve the bells beyond.
 - Pokes go in the order that they lifted, and never stall, though their waves may. A chamber that's
   waiting after a stall can be poked once it has relaxed, and that's its turn.
 - No morsel moves twice in a step. So when a poke has moved food, a beat that's due in that step
@@ -88,14 +87,16 @@ clenched chamber or into one, so for now those pokes only flinch, and can't cut 
   chamber hears no call, or it's heading for the hungriest. A chamber waits after a stall until it
   has squeezed, which may be after the red rays have gone.
 - A trip ends when its morsel is digested, or all six prey have vanished, and in no other way. So
-  one that's stuck behind P keeps its number, with no time limit. The body that ate it wears the
-  number, or else the medusa that this meal let go. Eight seconds after the end, the card, the trail
-  and the number go, unless a new trip has taken it.
+  one that's stuck behind P keeps its number, with no time limit, and in a well-fed colony any trip
+  can keep its number for minutes.
+- The body that ate the morsel wears the number, or else the medusa that this meal let go. Eight
+  seconds after the end, the card, the trail and the number go, unless a new trip has replaced it.
 - **A card never lies.** Its morsel came from its own touch and is on no other card, its count is
   that morsel's moves, and the body that it names digested it.
 - **Following only watches.** It changes where no prey or morsel goes.
-- Touches pass through cards, which overlap no other words or buttons. The roaming label stays away
-  while any card is up, and keeps off the big bells.
+- Touches pass through cards, which overlap no other words or buttons, though a morsel's number may
+  pass under a card or other words. The roaming label stays away while any card is up, and keeps off
+  the big bells.
 
 ## What's proved, and what's tested
 
@@ -186,10 +187,10 @@ These are **only tested**:
   after it squeezes or stalls.
 - Once feeding stops and the stem is let go, every morsel is digested in the end.
 - The bells beyond a pinch fade and recover, all along a young stem and a full-grown one.
-- With one finger at a time, every prey and morsel keeps its course. That's a checksum of five minutes
-  of taps, holds, drags, pokes and keys.
-- A crowd that drums on the stem can't stop the beat, or starve the colony. That's tried for a minute,
-  with taps that take no time. Real ones can starve the big bells (REVIEWS.md).
+- With one finger at a time, every prey and morsel keeps its course. That's a checksum of five
+  minutes of taps, holds, drags, pokes and keys.
+- Pokes themselves can't stop the beat, or starve the colony. That's tried for a minute, with taps
+  that take no time, and so never pinch.
 - A chamber that can't squeeze flinches at a poke.
 - A crowd's food gets to the mouths.
 - The buttons work while others touch the glass, and no touch scrolls or zooms the page.
