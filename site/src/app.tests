@@ -5,7 +5,7 @@ import ./colony { Colony }
 import ./gut { Flavor }
 import ./look { color_of }
 import ./medusa { Medusa }
-import ./tank { trip_of }
+import ./tank { pixel, trip_of }
 import ./visit { Visit }
 
 with test_tabs
@@ -381,4 +381,67 @@ test "a finger or a mouse pokes a card's morsel on, unless its touch is taken aw
   squeezes = if ending is :finger_up | :mouse_up { 11 } else { 10 }
   expect tab.texts(css(".trips li span")) == ["{squeezes} squeezes"]
   expect not tab.is_visible(when_pinched)
+}
+
+// A place in the tank, from its pixel in a window of 1600 by 900.
+fn place(visit: Visit, x: Int, y: Int) -> Vec2 { visit.twin.sea().from_window(pixel(x, y)) }
+
+test "the stem is still seen under the finger that drags it, after another leaves the water" {
+  set_time_limit(480s)
+  var visit = visit_at(10.0)
+  for finger, (x, y) in [(48, 700), (1407, 503), (1399, 301)] {
+    visit.press(place(visit, x, y), finger: finger + 1)
+  }
+
+  target = place(visit, 320, 270)
+  visit.drag(target, finger: 3)
+  visit.skip(2.0)
+  visit.lift(finger: 1)
+  visit.watch(1)
+  expect visit.color(target).b > 120 and visit.color(target + vec2(0, 4)).g > 180
+}
+
+test "beside two held fingers, a tap's card goes on to follow its morsel" {
+  set_time_limit(480s)
+  var visit = visit_at(10.0)
+  visit.press(place(visit, 800, 450), finger: 2)
+  visit.press(place(visit, 832, 450), finger: 3)
+  visit.skip(30.0)
+  visit.tab.click("Sea fireflies")
+  visit.tap(place(visit, 1120, 450), flavor: :firefly)
+  visit.skip(1.0)
+  expect visit.tab.texts(css(".trips li:has(.food-firefly) p")) == ["Swimming to a mouth."]
+  visit.watch_until(colony => colony.gut.morsels.any(morsel => morsel.flavor == :firefly))
+  card = visit.twin.cards().first_where(card => card.flavor == :firefly) else panic("it has gone")
+  expect card.news is not :swimming | :got_away
+  expect visit.tab.texts(css(".trips li:has(.food-firefly) p")) == [card.words()]
+}
+
+test "the advice says that the bells have faded while they're black, though the gut is full" {
+  set_time_limit(960s)
+  var visit = visit_at(20.0)
+  visit.tab.press("p")
+  visit.twin.toggle_neck_pinch()
+  visit.press(place(visit, 640, 405))
+  visit.skip(120.0)
+  visit.tab.press("p")
+  visit.twin.toggle_neck_pinch()
+  visit.lift()
+  visit.watch(1)
+  faded = visit.color_beyond(visit.best_fed_bell(), 4.2)
+  expect max(faded.r, faded.g) < 100
+  expect visit.tab.is_visible("Its bells have faded. Tap the water by a red mouth to feed it.")
+}
+
+test "an ending stays on its card through a tap two seconds later, and gives way after four" {
+  set_time_limit(480s)
+  var visit = visit_at(20.0)
+  for (x, y) in [(800, 450), (48, 700), (1550, 760)] { visit.tap(place(visit, x, y)) }
+  visit.tab.click("Sea fireflies")
+  while not trip_of(visit.twin, 3).has_ended() { visit.next_frame() }
+  for words in ["A swimming bell ate it.", "Swimming to a mouth."] {
+    visit.skip(2.0)
+    visit.tap(vec2(0, 0), flavor: :firefly)
+    expect visit.tab.texts(css("li.trip-3 p")) == [words]
+  }
 }

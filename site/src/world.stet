@@ -64,7 +64,10 @@ pub type World {
   claim every pub method except [step, press, feed_next_mouth] { identical(@trips, old @trips) }
   claim every pub method except [step] {
     every at, was in old @trips.slots {
-      if was is some(trip) and (trip.stage is :swimming | :in_gut(_) or trip.steps_since_end < 3 * 60) { @trips.slots[at] == was }
+      if was is some(trip)
+          and (trip.stage is :swimming | :in_gut(_) or trip.steps_since_end < 3 * 60) {
+        @trips.slots[at] == was
+      }
     }
   }
 
