@@ -2,18 +2,14 @@ import random { Rng }
 import shading { vec2 }
 import ./anatomy { plan }
 import ./gut { Gut }
-import ./report { Report }
-import ./tank { jostle, lips, middle, numbers, poke, run, run_until, tank_at, tap, trip_of }
+import ./tank {
+  hold, jostle, lips, meal_of, middle, numbers, poke, run, run_until, tally, tank_at, tap, trip_of,
+}
 import ./world { World }
 
 fn says(world: World, number: Int) -> Text {
   card = world.cards().first_where(card => card.number == number) else panic("there's no such card")
   "{card.words()} {card.squeezes}"
-}
-
-fn meal_of(world: World) -> Morsel {
-  :eaten(meal) = trip_of(world, 1).stage else panic("it hasn't been eaten")
-  meal
 }
 
 test "a morsel goes forty chambers to the hindmost big bell, and stalls on the way" {
@@ -31,9 +27,8 @@ test "a morsel goes forty chambers to the hindmost big bell, and stalls on the w
 
   run(edit world, 1.4)
   expect says(world, 1) == "A swimming bell ate it. 40"
-  expect meal_of(world).chamber == world.colony.members(:bell)[9]
-  report = Report(world.colony)
-  expect (report.swallowed, report.in_gut, report.digested) == (78, 16, 62)
+  expect meal_of(world, 1).chamber == world.colony.members(:bell)[9]
+  expect tally(world) == (78, 16, 62)
   run(edit world, 8.0)
   expect world.cards().is_empty()
 }
@@ -55,7 +50,7 @@ test "a bud's third meal lets no jellyfish go" {
   world.toggle_neck_pinch()
   tap(edit world, middle)
   run(edit world, 3.5)
-  expect world.colony.gut.digested[meal_of(world).chamber] == 3 and numbers(world) == [1]
+  expect world.colony.gut.digested[meal_of(world, 1).chamber] == 3 and numbers(world) == [1]
   while numbers(world) == [1] {
     expect says(world, 1) == "A bud ate it. 8"
     world.step()
@@ -77,7 +72,7 @@ test "a morsel is stuck at a pinch until it's let go" {
 test "food at a mouth that stays full gets away after forty seconds" {
   var world = tank_at(20.0)
   fork = world.colony.members(:mouth)[0] - 3
-  world.press(1, world.sea().to_window(world.colony.joints[fork].at), :krill)
+  hold(edit world, fork)
   run(edit world, 1.0)
   world.press(2, lips(world, 0), :krill)
   run(edit world, 5.0)

@@ -1,23 +1,15 @@
 import random
-import shading { vec2 }
-import ./anatomy { neck_rank }
-import ./report { Report }
-import ./tank { far_corner, middle, numbers, over, pixel, poke, run, tank_at, tap, trip_of }
+import ./tank {
+  anywhere, chamber_under, far_corner, hold, middle, morsel_of, neck, numbers, over, pixel, poke,
+  run, stem_at, tally, tank_at, tap, trip_of,
+}
 import ./world { World }
-
-// The stem's chamber that's this many ahead of the neck, toward the float.
-fn neck(world: World, ahead: Int = 0) -> Int { world.colony.stem_chambers()[neck_rank - ahead] }
 
 // A chamber stays this clenched from its squeeze until the next beat.
 fn has_squeezed(world: World, at: Int) -> Bool { world.colony.gut.chambers[at].clenched_for == 2 }
 
 fn food_in(world: World, at: Int) -> List<Int> {
   world.colony.gut.morsels.filter(morsel => morsel.chamber == at).map(morsel => Int(morsel.id))
-}
-
-fn tally(world: World) -> (Int, Int, Int) {
-  report = Report(world.colony)
-  (report.swallowed, report.in_gut, report.digested)
 }
 
 test "an empty neck squeezes at a poke, and the wave runs on toward the float" {
@@ -58,7 +50,7 @@ test "a poke hurries a visitor's morsel along, and its trail and its card keep u
   var world = tank_at(20.0)
   tap(edit world, middle)
   run(edit world, 4.1)
-  :in_gut(morsel) = trip_of(world, 1).stage else panic("it isn't in the gut")
+  morsel = morsel_of(world, 1)
   stem = world.colony.stem_chambers()
   next = stem[(stem.find(morsel.chamber) else panic("it isn't in the stem")) - 1]
   food = food_in(world, morsel.chamber)
@@ -76,7 +68,7 @@ test "a touch pinches while it's down, and pokes if it lifts within a third of a
   (steps, is_poke) = each((18, true), (20, true), (21, false), (24, false))
   var world = tank_at(17.1)
   food = food_in(world, neck(world))
-  world.press(1, over(world, neck(world)), :krill)
+  hold(edit world, neck(world))
   for _ in 0..steps {
     world.step()
     expect world.colony.gut.chambers[neck(world)].is_pinched and food_in(world, neck(world)) == food
@@ -91,7 +83,7 @@ test "a touch pinches while it's down, and pokes if it lifts within a third of a
 test "after a longer hold, the morsel waits for the beat" {
   var world = tank_at(17.1)
   food = food_in(world, neck(world))
-  world.press(1, over(world, neck(world)), :krill)
+  hold(edit world, neck(world))
   run(edit world, 0.4)
   world.lift(1)
   run(edit world, 0.2)
@@ -104,11 +96,7 @@ test "P, a cancelled touch and a lost focus leave the morsel until the beat" {
   var world = tank_at(17.1)
   food = food_in(world, neck(world))
   way = each(NoPoke.all)
-  if way == :key_twice {
-    world.toggle_neck_pinch()
-  } else {
-    world.press(1, over(world, neck(world)), :krill)
-  }
+  if way == :key_twice { world.toggle_neck_pinch() } else { hold(edit world, neck(world)) }
 
   if way == :key_twice { world.toggle_neck_pinch() }
   run(edit world, 0.1)
@@ -139,7 +127,7 @@ test "one finger pokes while another's food keeps falling" {
 test "a finger that slides pokes where it landed, and only if that was the stem" {
   is_on_stem = each(false, true)
   var world = tank_at(10.1)
-  (stem, water) = (over(world, neck(world)), vec2(0.5, 0.5))
+  (stem, water) = (over(world, neck(world)), middle)
   world.press(1, if is_on_stem { stem } else { water }, :krill)
   world.drag(1, if is_on_stem { water } else { stem })
   world.step()
@@ -151,7 +139,7 @@ test "a finger that slides pokes where it landed, and only if that was the stem"
 test "a poke takes nothing out of someone else's pinch, or into it, and the chamber only flinches" {
   ahead = each(0, 1)
   var world = tank_at(17.1)
-  world.press(1, over(world, neck(world, ahead)), :krill)
+  hold(edit world, neck(world, ahead))
   var unpoked = copy world
   poke(edit world, neck(world))
   world.step()
@@ -182,7 +170,7 @@ test "a poke on the beat goes first, and only that beat is a step late" {
 test "pokes that lift together all squeeze, but pass a morsel on by one chamber a step" {
   var world = tank_at(17.1)
   food = food_in(world, neck(world))
-  for ahead in [0, 1, 3] { world.press(ahead, over(world, neck(world, ahead)), :krill) }
+  for ahead in [0, 1, 3] { hold(edit world, neck(world, ahead), finger: ahead) }
   for finger in [0, 1, 3] { world.lift(finger) }
   world.step()
   expect food_in(world, neck(world, ahead: 1)) == food
@@ -223,20 +211,15 @@ fn is_under(world: World, chamber: Int, uv: Vec2) -> Bool {
   (over(world, chamber) - uv).length() < 0.001
 }
 
-// Returns the chamber that the finger takes.
-fn grab(edit world: World, finger: Int, uv: Vec2) -> Int {
-  chamber = world.colony.chamber_under(world.sea().from_window(uv)) else panic("that's water")
-  world.press(finger, uv, :krill)
-  chamber
-}
-
 test "the stem stays with the finger that drags it when an earlier one leaves the water or the stem" {
   (first, is_cancelled) = (each(pixel(48, 700), pixel(1347, 250)), each(false, true))
   var world = tank_at(10.0)
   world.press(1, first, :firefly)
   expect world.cards().is_empty() == (first == pixel(1347, 250))
-  (resting, dragged) =
-    (grab(edit world, 2, pixel(1407, 503)), grab(edit world, 3, pixel(1399, 301)))
+  resting = try chamber_under(world, pixel(1407, 503))
+  dragged = try chamber_under(world, pixel(1399, 301))
+  world.press(2, pixel(1407, 503), :krill)
+  world.press(3, pixel(1399, 301), :krill)
   world.drag(3, pixel(320, 270))
   run(edit world, 2.0)
   if is_cancelled { world.cancel(1) } else { world.lift(1) }
@@ -264,18 +247,14 @@ test "whoever lands, drags or lifts, the stem is under the last pinch to begin o
   set_time_limit(120s)
   var world = tank_at(0.0), rng = random.new(each(0..5)), holds = List<Hold>()
   for _ in 0..600 {
-    (finger, uv) = (rng.below(4), vec2(F32(rng.float()), F32(rng.float())))
+    (finger, uv) = (rng.below(4), anywhere(edit rng))
     match rng.below(10) {
       // A finger may land while it seems to be down, if the browser never told of its lifting.
       0..=4 => {
-        landing = if rng.below(3) == 0 {
-          uv
-        } else {
-          over(world, world.colony.stem_chambers()[rng.below(46)])
-        }
+        landing = if rng.below(3) == 0 { uv } else { over(world, stem_at(world, rng.below(46))) }
 
         holds.retain(hold => hold.finger != finger)
-        if world.colony.chamber_under(world.sea().from_window(landing)) is some(chamber) {
+        if chamber_under(world, landing) is some(chamber) {
           holds.push(Hold { finger, chamber, uv })
         }
 

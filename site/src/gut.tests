@@ -1,3 +1,5 @@
+import ./body { Role }
+
 const fork = 0
 const mouth = 1
 const bell = 2
@@ -14,7 +16,16 @@ fn small_gut() -> Gut {
   gut
 }
 
-fn places(gut: Gut) -> List<Int> { gut.morsels.map(morsel => Int(morsel.chamber)) }
+// The chamber that each morsel is in, the oldest first.
+pub fn places(gut: Gut) -> List<Int> { gut.morsels.map(morsel => Int(morsel.chamber)) }
+
+// The hunger of each body that has this role, in order from the float.
+pub fn hungers(gut: Gut, role: Role) -> List<Int> {
+  gut.chambers
+    .filter_map(chamber => chamber.body)
+    .filter(body => body.role == role)
+    .map(body => Int(body.hunger))
+}
 
 test "only a mouth swallows, and only until it's full" {
   var gut = small_gut()

@@ -1,4 +1,4 @@
-import ./tank { pixel, run, tank_at, tap }
+import ./tank { anywhere, pixel, run, tank_at, tap }
 
 test "food from the far corner finds a tentacle, is swallowed once, and colors a body" {
   var colony = Colony(Sea(160, 100, 0.0)), plankton = Plankton()
@@ -105,12 +105,12 @@ test "wherever a crowd taps, holds and lifts, only a touch with plenty loses any
   set_time_limit(300s)
   var world = tank_at(10.0), rng = random.new(each(0..12))
   var ledger = Ledger {}, held = Map<Int, Int>()
-  middle = vec2(F32(rng.float()), F32(rng.float())) * 0.6 + 0.2
+  center = anywhere(edit rng) * 0.6 + 0.2
   for tick in 0..30 * 60 {
     // The first four fingers mostly hold, and the others tap. Each has its own place.
     if tick % 20 == 0 {
       finger = rng.below(8)
-      uv = middle + direction(F32(finger) * tau / 8) * (if finger < 4 { 0.03 } else { 0.19 })
+      uv = center + direction(F32(finger) * tau / 8) * (if finger < 4 { 0.03 } else { 0.19 })
       before = copy world.plankton
       world.lift(finger)
       world.press(finger, uv, :krill)

@@ -1,26 +1,21 @@
 import shading { vec2 }
-import ./tank { pixel, run, tank_at }
+import ./tank { brightness, pixel, run, tank_at }
 import ./world { World }
-
-fn mood_after(edit world: World, seconds: Int) -> Mood {
-  for _ in 0..=seconds * 60 { world.step() }
-  Report(world.colony).mood
-}
 
 test "the mood follows a pinch, the hunger after it, and a feast" {
   var world = World(1600, 1000)
-  expect mood_after(edit world, 0) == :content
+  world.step()
+  expect Report(world.colony).mood == :content
   world.toggle_neck_pinch()
-  expect mood_after(edit world, 40) == :pinched
+  run(edit world, 40.0)
+  expect Report(world.colony).mood == :pinched
   world.toggle_neck_pinch()
-  expect mood_after(edit world, 0) == :hungry
+  world.step()
+  expect Report(world.colony).mood == :hungry
   world.press(1, vec2(0.3, 0.5), :krill)
   world.press(2, vec2(0.55, 0.5), :krill)
-  expect mood_after(edit world, 40) == :stuffed
-}
-
-fn brightness(colony: Colony) -> List<F32> {
-  colony.members(:bell).map(at => colony.looks[at].vigor)
+  run(edit world, 40.0)
+  expect Report(world.colony).mood == :stuffed
 }
 
 test "after a long pinch with a full gut, there isn't plenty for all until no bell is dark" {
@@ -32,12 +27,12 @@ test "after a long pinch with a full gut, there isn't plenty for all until no be
   world.toggle_neck_pinch()
   world.lift(1)
   run(edit world, 1.0)
-  expect brightness(world.colony)[..10].all(bell => bell < 0.1)
+  expect brightness(world)[..10].all(bell => bell < 0.1)
   expect Report(world.colony).mood.words
     == "Its bells have faded. Tap the water by a red mouth to feed it."
 
   var moods = [Mood.hungry].list()
-  while brightness(world.colony).any(bell => bell < 0.1) {
+  while brightness(world).any(bell => bell < 0.1) {
     mood = Report(world.colony).mood
     if moods.last() != mood { moods.push(mood) }
     world.step()

@@ -1,6 +1,7 @@
 import test_tabs { css }
 import ./bodies
 import ./sea { Sea }
+import ./tank { run }
 import ./visit { Visit }
 import ./world { World }
 
@@ -50,7 +51,7 @@ test "the label stays off the big bells and in the window, and misses no stop, a
   // The widest label is 174 pixels by 44 on these screens.
   half = vec2(87, 22) * world.sea().pixel
   for second in 1..=600 {
-    for _ in 0..60 { world.step() }
+    run(edit world, 1.0)
     if second % 14 is not 1..=7 { continue }
     tag = world.tag() else panic("there's no label")
     expect big_bell_points(world).all(point => ((point - tag.at) / half).max_abs_component() > 1)

@@ -1,7 +1,7 @@
 import math { tau }
 import shading { direction }
 import test_tabs { TestColor, css }
-import ./tank { lips, middle, run, run_until, tank_at, tap, trip_of }
+import ./tank { lips, meal_of, middle, morsel_of, run, run_until, tank_at, tap, trip_of }
 import ./visit { Visit }
 
 test "the hindmost big bell wears the number of the morsel that it ate, for eight seconds" {
@@ -23,7 +23,7 @@ test "a bud wears the number of its third meal" {
   world.toggle_neck_pinch()
   tap(edit world, middle)
   run(edit world, 3.5)
-  :eaten(meal) = trip_of(world, 1).stage else panic("it hasn't been eaten")
+  meal = meal_of(world, 1)
   expect (badges(world)[0].wearer - world.colony.joints[meal.chamber].at).length() < 3.1
 }
 
@@ -37,7 +37,7 @@ test "a jellyfish swims off with the number of the meal that let it go" {
   }
 
   card = world.cards().first_where(card => card.news == :freed_medusa) else panic("none was let go")
-  :eaten(meal) = trip_of(world, card.number).stage else panic("it hasn't been eaten")
+  meal = meal_of(world, card.number)
   bud = world.colony.joints[meal.chamber].at
   for (seconds, is_near) in [(0.0, true), (7.9, false)] {
     run(edit world, seconds)
@@ -88,7 +88,7 @@ test "marked prey and a trail are drawn in the trip's color, and the morsel wear
   passed = trip_of(visit.twin, 1).trail[5]
   expect is_ringed(visit, visit.twin.colony.joints[passed].at, 1.6)
   expect not is_ringed(visit, visit.neck(), 1.6)
-  :in_gut(morsel) = trip_of(visit.twin, 1).stage else panic("it isn't in the gut")
+  morsel = morsel_of(visit.twin, 1)
   badge = badges(visit.twin)[0]
   expect (badge.wearer - visit.twin.colony.joints[morsel.chamber].at).length() < 4
   (box, (x, y)) = (visit.tab.bounding_box(css(".worn", text: "1")), visit.on_screen(badge.at))

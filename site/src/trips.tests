@@ -1,6 +1,8 @@
 import shading { vec2 }
 import ./gut { Flavor }
-import ./tank { far_corner, lips, middle, numbers, pixel, run, run_until, tank_at, tap, trip_of }
+import ./tank {
+  far_corner, hold, lips, middle, neck, numbers, over, pixel, run, run_until, tank_at, tap, trip_of,
+}
 import ./world { World }
 
 fn marked(world: World, number: Int) -> Int {
@@ -65,10 +67,7 @@ test "a free number is taken before that of a trip that has ended, the lowest fi
 test "there's never a trip with nobody there, or with only a pinch" {
   set_time_limit(120s)
   var world = tank_at(0.0)
-  if each(false, true) {
-    world.press(1, world.sea().to_window(world.colony.joints[24].at), :krill)
-  }
-
+  if each(false, true) { hold(edit world, neck(world)) }
   for _ in 0..300 * 60 {
     world.step()
     expect numbers(world).is_empty()
@@ -103,7 +102,7 @@ test "a trip goes on through lifting, growth, dragging and resizing" {
   run(edit world, 5.0)
   tap(edit world, lips(world, 0))
   size = world.colony.joints.size
-  world.press(1, world.sea().to_window(world.colony.joints[0].at), :firefly)
+  world.press(1, over(world, 0), :firefly)
   world.drag(1, vec2(0.2, 0.8))
   world.resize(390, 844)
   run_until(edit world, later => later.colony.joints.size > size and trip_of(later, 1).squeezes > 0)

@@ -1,12 +1,11 @@
-import ./anatomy { plan, young_gut }
+import ./anatomy { neck_rank, plan, young_gut }
 import ./body { Body }
 import ./canal { are_neighbors }
+import ./gut { hungers, places }
 
-fn run(edit gut: Gut, edit waves: Waves, beats: Int) {
+fn run_beats(edit gut: Gut, edit waves: Waves, beats: Int) {
   for _ in 0..beats { waves.beat(edit gut) }
 }
-
-fn places(gut: Gut) -> List<Int> { gut.morsels.map(morsel => Int(morsel.chamber)) }
 
 // Chambers 0 to 4 are in a row with a mouth at each end, and a hungry bell branches from the
 // middle.
@@ -21,7 +20,7 @@ fn two_mouths() -> Gut {
 
 test "a wave carries a morsel one chamber a beat, to the body that digests it" {
   var gut = two_mouths(), waves = Waves()
-  run(edit gut, edit waves, 5)
+  run_beats(edit gut, edit waves, 5)
   _ = gut.swallow(4, :krill)
   for expected in [3, 2, 5] {
     waves.beat(edit gut)
@@ -43,13 +42,13 @@ test "an empty mouth still sends waves toward the hunger" {
 test "waves that meet head-on stall, and then take turns" {
   var gut = two_mouths(), waves = Waves()
   expect gut.swallow(0, :krill) and gut.swallow(4, :krill)
-  run(edit gut, edit waves, 2)
+  run_beats(edit gut, edit waves, 2)
   expect waves.last.stalls == [Squeeze { from: 1, to: 2 }, Squeeze { from: 3, to: 2 }]
-  run(edit gut, edit waves, 3)
+  run_beats(edit gut, edit waves, 3)
   expect places(gut) == [1, 3]
   waves.beat(edit gut)
   expect places(gut) == [2, 3]
-  run(edit gut, edit waves, 6)
+  run_beats(edit gut, edit waves, 6)
   expect gut.digested[5] == 2
 }
 
@@ -90,7 +89,7 @@ test "a busy mouth can't keep another's food stalled forever" {
 // The mouths' first gulps have died away, and the next are some beats off.
 fn at_rest() -> (Gut, Waves) {
   var gut = two_mouths(), waves = Waves()
-  run(edit gut, edit waves, 6)
+  run_beats(edit gut, edit waves, 6)
   (gut, waves)
 }
 
@@ -151,9 +150,9 @@ test "a poke changes nothing where the gut's rules forbid a squeeze" {
 test "a poke doesn't cut a stall short, but gives a chamber its turn once it has relaxed" {
   var gut = two_mouths(), waves = Waves()
   expect gut.swallow(0, :krill) and gut.swallow(4, :krill)
-  run(edit gut, edit waves, 2)
+  run_beats(edit gut, edit waves, 2)
   expect waves.poke(edit gut, 3) is none and waves.stalled == [1, 3]
-  run(edit gut, edit waves, 4)
+  run_beats(edit gut, edit waves, 4)
   expect places(gut) == [2, 3] and waves.stalled == [3]
   expect waves.poke(edit gut, 3) == 2
   expect places(gut) == [2, 2] and waves.stalled.is_empty()
@@ -178,31 +177,24 @@ fn feast(edit gut: Gut, edit waves: Waves, beats: Int) {
   }
 }
 
-fn bell_hungers(gut: Gut) -> List<Int> {
-  gut.chambers
-    .filter_map(chamber => chamber.body)
-    .filter(body => body.role == :bell)
-    .map(body => Int(body.hunger))
-}
-
 test "the bells beyond a pinch starve while their share waits, and recover when it gets through" {
   var gut = gut_at(each(Age.young, Age.full_grown)), waves = Waves()
-  neck = plan.find_where(part => part.place == :stem(13)) else panic("there's no neck")
+  neck = plan.find_where(part => part.place == :stem(neck_rank)) else panic("there's no neck")
   gut.pinch([neck])
   feast(edit gut, edit waves, 240)
-  expect bell_hungers(gut)[..10].all(hunger => hunger == 1000)
-  expect bell_hungers(gut)[10..].all(hunger => hunger < 600)
+  expect hungers(gut, :bell)[..10].all(hunger => hunger == 1000)
+  expect hungers(gut, :bell)[10..].all(hunger => hunger < 600)
   expect gut.load(neck + 1) == 3
 
   gut.pinch([])
   feast(edit gut, edit waves, 120)
-  expect bell_hungers(gut).all(hunger => hunger < 600)
+  expect hungers(gut, :bell).all(hunger => hunger < 600)
 }
 
-type Visit = feed(u8) | pinch(u8) | let_go | grow
+type GutEvent = feed(u8) | pinch(u8) | let_go | grow
 
-fn visit(edit gut: Gut, act: Visit) {
-  match act {
+fn undergo(edit gut: Gut, event: GutEvent) {
+  match event {
     :feed(pick) => {
       all = mouths(gut)
       for _ in 0..3 { _ = gut.swallow(all[Int(pick) % all.size], :krill) }
@@ -228,12 +220,12 @@ fn expect_fair_moves(before: Gut, after: Gut, beat: Beat) {
 }
 
 test "whatever visitors do, morsels move a chamber at a time, and all are digested in the end" (
-  acts: List<Visit>,
+  events: List<GutEvent>,
 ) {
   var gut = gut_at(each(Age.young, Age.full_grown)), waves = Waves()
   feast(edit gut, edit waves, 2)
-  for act in acts {
-    visit(edit gut, act)
+  for event in events {
+    undergo(edit gut, event)
     for _ in 0..3 {
       before = gut
       waves.beat(edit gut)
