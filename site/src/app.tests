@@ -5,18 +5,10 @@ import ./colony { Colony }
 import ./gut { Flavor }
 import ./look { color_of }
 import ./medusa { Medusa }
-import ./tank { pixel, trip_of }
-import ./visit { Visit }
+import ./tank { morsel_of, neck, stem_at, trip_of }
+import ./visit { Visit, glows, ordinary_advice, visit_at, when_faded, when_pinched }
 
 with test_tabs
-
-fn glows(color: TestColor, flavor: Flavor) -> Bool {
-  match flavor {
-    :copepod => color.r > 200 and color.r >= color.g > color.b
-    :krill => color.r > 200 and color.r >= color.b > color.g
-    :firefly => color.g > 200 and color.g >= color.b > color.r
-  }
-}
 
 test "a browser with no GPU is told so" {
   expect open_tab("/").is_visible("This page needs a browser with WebGPU.")
@@ -77,8 +69,7 @@ test "a tap drops food under the finger" {
   set_time_limit(480s)
   var visit = Visit()
   corner = vec2(-55, 15)
-  visit.press(corner)
-  visit.lift()
+  visit.tap(corner)
   visit.next_frame()
   dropped = visit.twin.plankton.prey.filter(prey => (prey.at - corner).length() < 3)
   expect dropped.size == 6 and glows(visit.color(dropped[0].at), :krill)
@@ -102,8 +93,6 @@ test "a pinch fades the bells beyond it, until their share gets through" {
   lit = visit.color_beyond(bell, 4.2)
   expect max(lit.r, lit.g) > 200
 }
-
-const when_pinched = "Pinched shut. No food gets past your finger until you let go."
 
 // One visitor holds the stem and another sprinkles food, until something takes their touches away.
 fn expect_let_go_by(interrupt: fn(BrowserTab)) {
@@ -149,7 +138,7 @@ test "a full-grown colony is drawn to its tail, and fades and recovers at a pinc
   colony = visit.twin.colony
   throat = visit.color_beyond(colony.members(:mouth)[7], 2.2)
   expect throat.r > 90 and throat.r > throat.g + 30
-  expect visit.color(colony.joints[colony.stem_chambers()[63]].at).b > 80
+  expect visit.color(visit.place_of(stem_at(visit.twin, 63))).b > 80
 
   bell = visit.best_fed_bell()
   visit.press(visit.neck())
@@ -221,16 +210,16 @@ fn is_clear(colony: Colony, at: Int) -> Bool {
 test "a chamber narrows as a wave goes through it" {
   set_time_limit(960s)
   var visit = Visit()
-  neck = visit.twin.colony.stem_chambers()[13]
+  chamber = neck(visit.twin)
   visit.watch_until(
-    colony => is_clear(colony, neck)
-      and colony.looks[neck..neck + 3].all(look => look.tension < 0.05)
+    colony => is_clear(colony, chamber)
+      and colony.looks[chamber..chamber + 3].all(look => look.tension < 0.05)
   )
-  relaxed = visit.color_beside(neck, 1)
+  relaxed = visit.color_beside(chamber, 1)
   visit.watch_until(
-    colony => is_clear(colony, neck) and colony.gut.chambers[neck].clenched_for == 2
+    colony => is_clear(colony, chamber) and colony.gut.chambers[chamber].clenched_for == 2
   )
-  expect visit.color_beside(neck, 1).b < relaxed.b - 40
+  expect visit.color_beside(chamber, 1).b < relaxed.b - 40
 }
 
 test "the tally counts what's been swallowed, what's in the gut and what's been digested" {
@@ -241,16 +230,15 @@ test "the tally counts what's been swallowed, what's in the gut and what's been 
   (in_gut, digested) = (gut.morsels.size, gut.digested.sum())
   expect 0 < in_gut < digested
   expect visit.tab.texts(css("dt")) == ["swallowed", "in the gut", "digested"]
-  expect visit.tab.texts(css("dd")) == ["{in_gut + digested}", "{in_gut}", "{digested}"]
+  expect visit.tally() == ["{in_gut + digested}", "{in_gut}", "{digested}"]
 }
 
 test "the keys drop the chosen food, and pinch and let go" {
   set_time_limit(480s)
   var visit = Visit()
-  visit.tab.click("Sea fireflies")
+  visit.choose(:firefly)
   expect visit.tab.texts(css("[aria-pressed=true]")) == ["Sea fireflies"]
-  visit.tab.press("f")
-  visit.twin.feed_next_mouth(:firefly)
+  visit.press_f()
   visit.next_frame()
   bait = visit.twin.colony.tentacles[1].point_at(6)
   dropped = visit.twin.plankton.prey.filter(
@@ -258,12 +246,12 @@ test "the keys drop the chosen food, and pinch and let go" {
   )
   expect glows(visit.color(dropped[0].at), :firefly)
 
-  visit.tab.press("p")
+  visit.press_p()
   visit.next_frame()
   expect visit.tab.is_visible(when_pinched)
-  visit.tab.press("p")
+  visit.press_p()
   visit.next_frame()
-  expect visit.tab.is_visible("Tap the water to drop food. Hold the stem to pinch it shut.")
+  expect visit.tab.is_visible(ordinary_advice)
 }
 
 test "the colony outlives a lost GPU" {
@@ -273,7 +261,7 @@ test "the colony outlives a lost GPU" {
   visit.tab.set_gpu_drawing(false)
   visit.tab.lose_gpu(missing_for: 1s)
   wait(5s)
-  digested = visit.tab.texts(css("dd"))[2].to_int() else 0
+  digested = visit.tally()[2].to_int() else 0
   expect digested > visit.twin.colony.gut.digested.sum()
 }
 
@@ -294,28 +282,20 @@ test "a label names a mouth, and then a bell, and all the words fit on a phone" 
   }
 }
 
-fn visit_at(seconds: F64) -> Visit {
-  var visit = Visit(width: 800, height: 450)
-  visit.skip(seconds - 0.2)
-  visit
-}
-
 test "a poke's wave is seen to run from the neck toward the float" {
   set_time_limit(480s)
   var visit = visit_at(10.0)
   visit.look_closely()
   visit.skip(0.05)
-  chambers = visit.twin.colony.stem_chambers()[11..15].reversed()
-  visit.tab.set_gpu_drawing(true)
-  visit.next_frame()
+  chambers = List.filled_by(4, ahead => neck(visit.twin, ahead))
+  visit.draw_frame()
   relaxed = chambers.map(at => visit.color_beside(at, 1).b)
   visit.tap(visit.neck())
 
   // Each picture is taken just before the next chamber squeezes.
   for turn, seconds in [0.1, 0.2, 0.2, 0.2] {
     visit.skip(seconds)
-    visit.tab.set_gpu_drawing(true)
-    visit.next_frame()
+    visit.draw_frame()
     for index in turn..4 {
       expect (visit.color_beside(chambers[index], 1).b < relaxed[index] - 40) == (index == turn)
     }
@@ -329,14 +309,13 @@ test "the tally is the same after a poke, and the morsel is seen in the next cha
   var visit = visit_at(17.0)
   visit.look_closely()
   visit.skip(0.1)
-  expect visit.tab.texts(css("dd")) == ["42", "8", "34"]
+  expect visit.tally() == ["42", "8", "34"]
   visit.tap(visit.neck())
   visit.next_frame()
-  expect visit.tab.texts(css("dd")) == ["42", "8", "34"]
-  visit.tab.set_gpu_drawing(true)
-  visit.next_frame()
+  expect visit.tally() == ["42", "8", "34"]
+  visit.draw_frame()
   colony = visit.twin.colony
-  index = colony.gut.morsels.find_where(morsel => morsel.chamber == colony.stem_chambers()[13])
+  index = colony.gut.morsels.find_where(morsel => morsel.chamber == neck(visit.twin, ahead: 1))
     else panic("it hasn't moved")
   seen = colony.seen_morsels(visit.twin.sea())[index].at
   expect glows(visit.color(seen), colony.gut.morsels[index].flavor)
@@ -354,8 +333,7 @@ test "a finger or a mouse pokes a card's morsel on, unless its touch is taken aw
   visit.skip(0.1)
   tab = visit.tab
   expect tab.texts(css(".trips li span")) == ["10 squeezes"]
-  :in_gut(morsel) = trip_of(visit.twin, 1).stage else panic("it isn't in the gut")
-  (x, y) = visit.on_screen(visit.twin.colony.joints[morsel.chamber].at)
+  (x, y) = visit.on_screen(visit.place_of(morsel_of(visit.twin, 1).chamber))
   if ending is :mouse_up | :focus_lost {
     tab.point_at(css("canvas"), x, y)
     tab.pointer_down()
@@ -383,17 +361,14 @@ test "a finger or a mouse pokes a card's morsel on, unless its touch is taken aw
   expect not tab.is_visible(when_pinched)
 }
 
-// A place in the tank, from its pixel in a window of 1600 by 900.
-fn place(visit: Visit, x: Int, y: Int) -> Vec2 { visit.twin.sea().from_window(pixel(x, y)) }
-
 test "the stem is still seen under the finger that drags it, after another leaves the water" {
   set_time_limit(480s)
   var visit = visit_at(10.0)
   for finger, (x, y) in [(48, 700), (1407, 503), (1399, 301)] {
-    visit.press(place(visit, x, y), finger: finger + 1)
+    visit.press(visit.pixel(x, y), finger: finger + 1)
   }
 
-  target = place(visit, 320, 270)
+  target = visit.pixel(320, 270)
   visit.drag(target, finger: 3)
   visit.skip(2.0)
   visit.lift(finger: 1)
@@ -404,11 +379,11 @@ test "the stem is still seen under the finger that drags it, after another leave
 test "beside two held fingers, a tap's card goes on to follow its morsel" {
   set_time_limit(480s)
   var visit = visit_at(10.0)
-  visit.press(place(visit, 800, 450), finger: 2)
-  visit.press(place(visit, 832, 450), finger: 3)
+  visit.press(visit.pixel(800, 450), finger: 2)
+  visit.press(visit.pixel(832, 450), finger: 3)
   visit.skip(30.0)
-  visit.tab.click("Sea fireflies")
-  visit.tap(place(visit, 1120, 450), flavor: :firefly)
+  visit.choose(:firefly)
+  visit.tap(visit.pixel(1120, 450))
   visit.skip(1.0)
   expect visit.tab.texts(css(".trips li:has(.food-firefly) p")) == ["Swimming to a mouth."]
   visit.watch_until(colony => colony.gut.morsels.any(morsel => morsel.flavor == :firefly))
@@ -420,28 +395,26 @@ test "beside two held fingers, a tap's card goes on to follow its morsel" {
 test "the advice says that the bells have faded while they're black, though the gut is full" {
   set_time_limit(960s)
   var visit = visit_at(20.0)
-  visit.tab.press("p")
-  visit.twin.toggle_neck_pinch()
-  visit.press(place(visit, 640, 405))
+  visit.press_p()
+  visit.press(visit.pixel(640, 405))
   visit.skip(120.0)
-  visit.tab.press("p")
-  visit.twin.toggle_neck_pinch()
+  visit.press_p()
   visit.lift()
   visit.watch(1)
   faded = visit.color_beyond(visit.best_fed_bell(), 4.2)
   expect max(faded.r, faded.g) < 100
-  expect visit.tab.is_visible("Its bells have faded. Tap the water by a red mouth to feed it.")
+  expect visit.tab.is_visible(when_faded)
 }
 
 test "an ending stays on its card through a tap two seconds later, and gives way after four" {
   set_time_limit(480s)
   var visit = visit_at(20.0)
-  for (x, y) in [(800, 450), (48, 700), (1550, 760)] { visit.tap(place(visit, x, y)) }
-  visit.tab.click("Sea fireflies")
+  for (x, y) in [(800, 450), (48, 700), (1550, 760)] { visit.tap(visit.pixel(x, y)) }
+  visit.choose(:firefly)
   while not trip_of(visit.twin, 3).has_ended() { visit.next_frame() }
   for words in ["A swimming bell ate it.", "Swimming to a mouth."] {
     visit.skip(2.0)
-    visit.tap(vec2(0, 0), flavor: :firefly)
+    visit.tap(vec2(0, 0))
     expect visit.tab.texts(css("li.trip-3 p")) == [words]
   }
 }

@@ -1,7 +1,7 @@
 import shading { vec2 }
 import test_tabs { BoundingBox, BrowserTab, css }
 import ./report { Mood, Report }
-import ./visit { Visit }
+import ./visit { Visit, visit_at }
 
 with test_tabs
 
@@ -75,23 +75,18 @@ test "a swipe that begins anywhere leaves the page still, and another visitor ca
   }
 }
 
-fn card(visit: Visit, number: Int) -> List<Text> { visit.tab.texts(css("li.trip-{number} *")) }
-
 test "a card shows its trip from the tap until eight seconds after the meal, in place of the label" {
   set_time_limit(480s)
-  var visit = Visit(width: 800, height: 450, frames_per_second: 10)
-
-  // A visit begins with one frame gone.
-  visit.skip(19.9)
+  var visit = visit_at(20.0, frames_per_second: 10)
   expect visit.tab.count(css(".tag")) == 1 and visit.tab.count(css(".trips li")) == 0
   visit.tap(vec2(0, 0))
-  visit.tab.click("Copepods")
-  expect card(visit, 1) == ["1", "Krill", "0 squeezes", "Swimming to a mouth."]
+  visit.choose(:copepod)
+  expect visit.card(1) == ["1", "Krill", "0 squeezes", "Swimming to a mouth."]
   expect visit.tab.count(css(".tag")) == 0
 
   visit.skip(15.5)
-  expect card(visit, 1) == ["1", "Krill", "40 squeezes", "A swimming bell ate it."]
-  expect visit.tab.texts(css("dd")) == ["78", "16", "62"]
+  expect visit.card(1) == ["1", "Krill", "40 squeezes", "A swimming bell ate it."]
+  expect visit.tally() == ["78", "16", "62"]
   visit.skip(7.9)
   expect visit.tab.count(css(".tag")) == 0 and visit.tab.count(css(".trips li")) == 1
   visit.skip(0.1)
@@ -102,14 +97,14 @@ test "a tap on a card drops food in the water behind it" {
   set_time_limit(480s)
   var visit = Visit()
   visit.tap(vec2(0, 0))
-  visit.tab.click("Sea fireflies")
+  visit.choose(:firefly)
   box = visit.tab.bounding_box(css(".trips li"))
   (x, y) = (box.x + box.width / 2.0, box.y + 2.0)
   visit.tab.finger_down(css("html"), x, y)
   visit.twin.press(1, vec2(F32(x) / 800, F32(y) / 500), :firefly)
   visit.lift()
   visit.watch(2)
-  expect card(visit, 2) == ["2", "Sea fireflies", "0 squeezes", "Swimming to a mouth."]
+  expect visit.card(2) == ["2", "Sea fireflies", "0 squeezes", "Swimming to a mouth."]
   prey = visit.twin.plankton.prey.filter(prey => prey.flavor == :firefly).max_by(prey => prey.id)
     else panic("nothing was dropped")
   expect visit.color(prey.at).g > 200
@@ -131,8 +126,8 @@ test "with three cards up, all the words and buttons are whole and apart" {
   var visit = Visit()
   tab = visit.tab
   tab.set_gpu_drawing(false)
-  tab.click("Sea fireflies")
-  for _ in 0..4 { tab.press("f") }
+  visit.choose(:firefly)
+  for _ in 0..4 { visit.press_f() }
   for (width, height) in [(1280, 720), (390, 844), (844, 390), (320, 568), (1080, 1920)] {
     tab.resize(width, height)
     visit.skip(0.8)
@@ -153,9 +148,8 @@ test "a key shows each sign on the stem, with a few words" {
 
 test "a food's button is still there for one finger when another's card has come up" {
   set_time_limit(480s)
-  var visit = Visit(width: 667, height: 375)
+  var visit = visit_at(10.0, width: 667, height: 375)
   (tab, glass) = (visit.tab, css("html"))
-  visit.skip(9.8)
   button = tab.bounding_box("Sea fireflies")
   tab.finger_down(glass, 333.0, 187.0)
   visit.skip(0.2)
@@ -168,18 +162,17 @@ test "a food's button is still there for one finger when another's card has come
 test "the buttons stay put through a pinch, the hunger after it, and three cards" {
   set_time_limit(960s)
   (width, height) = each((736, 414), (740, 360), (744, 1133), (820, 1180))
-  var visit = Visit(width, height)
+  var visit = visit_at(10.0, width, height)
   tab = visit.tab
-  visit.skip(9.8)
   buttons = tab.bounding_boxes(css("button"))
   for (seconds, mood) in [(40.0, Mood.pinched), (0.2, Mood.hungry)] {
-    tab.press("p")
+    visit.press_p()
     visit.skip(seconds)
     expect tab.is_visible(mood.words) and tab.bounding_boxes(css("button")) == buttons
   }
 
   for cards in 1..=3 {
-    tab.press("f")
+    visit.press_f()
     expect tab.count(css(".trips li")) == cards and tab.bounding_boxes(css("button")) == buttons
   }
 }
@@ -196,11 +189,11 @@ fn windows() -> List<(Int, Int)> {
 fn bring_about(edit visit: Visit, mood: Mood) {
   match mood {
     :content => {}
-    :pinched => visit.tab.press("p")
+    :pinched => visit.press_p()
     :hungry => {
-      visit.tab.press("p")
+      visit.press_p()
       visit.skip(40.0)
-      visit.tab.press("p")
+      visit.press_p()
     }
     :stuffed => {
       visit.press(vec2(-25, 0))
@@ -223,7 +216,7 @@ test "in any window, the buttons have one place, whatever the advice says, with 
     tab = visit.tab
     bring_about(edit visit, mood)
     for cards in [0, 3] {
-      for _ in 0..cards { tab.press("f") }
+      for _ in 0..cards { visit.press_f() }
       expect tab.is_visible(mood.words) and tab.count(css(".trips li")) == cards
       for (width, height) in windows() {
         tab.resize(width, height)
@@ -232,7 +225,7 @@ test "in any window, the buttons have one place, whatever the advice says, with 
         expect_whole_and_apart(tab, width, height)
       }
 
-      tab.click("Sea fireflies")
+      visit.choose(:firefly)
     }
 
     tab.close()

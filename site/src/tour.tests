@@ -2,7 +2,7 @@ import test_tabs { css }
 import ./bodies
 import ./sea { Sea }
 import ./tank { run }
-import ./visit { Visit }
+import ./visit { visit_at }
 import ./world { World }
 
 test "each label points at a body of its own kind, with a pause after it" {
@@ -32,8 +32,7 @@ fn big_bell_points(world: World) -> List<Vec2> {
 
 test "on a phone, a minute after loading, the label is off the big bells" with test_tabs {
   set_time_limit(960s)
-  var visit = Visit(width: 390, height: 844)
-  visit.skip(60.0)
+  visit = visit_at(60.2, width: 390, height: 844)
   label = visit.tab.bounding_box(css(".tag"))
   expect visit.tab.texts(css(".tag strong")) == ["Float"]
   expect label.x >= 0.0 and label.x + label.width <= 390.0

@@ -2,7 +2,7 @@ import math { tau }
 import shading { direction }
 import test_tabs { TestColor, css }
 import ./tank { lips, meal_of, middle, morsel_of, run, run_until, tank_at, tap, trip_of }
-import ./visit { Visit }
+import ./visit { Visit, visit_at }
 
 test "the hindmost big bell wears the number of the morsel that it ate, for eight seconds" {
   var world = tank_at(20.0)
@@ -76,8 +76,7 @@ fn is_ringed(visit: Visit, at: Vec2, radius: F32) -> Bool {
 test "marked prey and a trail are drawn in the trip's color, and the morsel wears its number"
     with test_tabs {
   set_time_limit(960s)
-  var visit = Visit(width: 800, height: 450)
-  visit.skip(19.8)
+  var visit = visit_at(20.0)
   visit.tap(vec2(0, 0))
   visit.watch(1)
   food = trip_of(visit.twin, 1).food
@@ -86,16 +85,16 @@ test "marked prey and a trail are drawn in the trip's color, and the morsel wear
 
   visit.watch(6)
   passed = trip_of(visit.twin, 1).trail[5]
-  expect is_ringed(visit, visit.twin.colony.joints[passed].at, 1.6)
+  expect is_ringed(visit, visit.place_of(passed), 1.6)
   expect not is_ringed(visit, visit.neck(), 1.6)
   morsel = morsel_of(visit.twin, 1)
   badge = badges(visit.twin)[0]
-  expect (badge.wearer - visit.twin.colony.joints[morsel.chamber].at).length() < 4
+  expect (badge.wearer - visit.place_of(morsel.chamber)).length() < 4
   (box, (x, y)) = (visit.tab.bounding_box(css(".worn", text: "1")), visit.on_screen(badge.at))
   expect box.height > 24.0
     and (box.x + box.width / 2.0 - x).hypot(box.y + box.height / 2.0 - y) < 2.0
 
   visit.watch(17)
-  expect not is_ringed(visit, visit.twin.colony.joints[passed].at, 1.6)
+  expect not is_ringed(visit, visit.place_of(passed), 1.6)
   expect visit.tab.count(css(".worn")) == 0
 }
