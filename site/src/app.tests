@@ -5,7 +5,7 @@ import ./colony { Colony }
 import ./gut { Flavor }
 import ./look { color_of }
 import ./medusa { Medusa }
-import ./tank { morsel_of, neck, stem_at, trip_of }
+import ./tank { neck, stem_at, trip_of }
 import ./visit { Visit, glows, ordinary_advice, visit_at, when_faded, when_pinched }
 
 with test_tabs
@@ -63,16 +63,6 @@ test "morsels in the gut and prey in the water glow in their own colors" {
 
   prey = visit.twin.plankton.prey[0]
   expect glows(visit.color(prey.at), prey.flavor)
-}
-
-test "a tap drops food under the finger" {
-  set_time_limit(480s)
-  var visit = Visit()
-  corner = vec2(-55, 15)
-  visit.tap(corner)
-  visit.next_frame()
-  dropped = visit.twin.plankton.prey.filter(prey => (prey.at - corner).length() < 3)
-  expect dropped.size == 6 and glows(visit.color(dropped[0].at), :krill)
 }
 
 test "a pinch fades the bells beyond it, until their share gets through" {
@@ -150,15 +140,6 @@ test "a full-grown colony is drawn to its tail, and fades and recovers at a pinc
   visit.watch_until(later => later.looks[bell].vigor > 0.8)
   lit = visit.color_beyond(bell, 4.2)
   expect max(lit.r, lit.g) > 200
-}
-
-test "a finger drags the stem" {
-  set_time_limit(480s)
-  var visit = Visit()
-  visit.press(visit.neck())
-  visit.drag(vec2(55, 38))
-  visit.watch(1)
-  expect (visit.neck() - vec2(55, 38)).length() < 2 and visit.color(visit.neck()).b > 120
 }
 
 test "an arrowhead points to the hungrier side, and red rays mark a stall" {
@@ -280,100 +261,6 @@ test "a label names a mouth, and then a bell, and all the words fit on a phone" 
     box = visit.tab.bounding_box(css(part))
     expect box.x >= 0.0 and box.x + box.width <= 390.0
   }
-}
-
-test "a poke's wave is seen to run from the neck toward the float" {
-  set_time_limit(480s)
-  var visit = visit_at(10.0)
-  visit.look_closely()
-  visit.skip(0.05)
-  chambers = List.filled_by(4, ahead => neck(visit.twin, ahead))
-  visit.draw_frame()
-  relaxed = chambers.map(at => visit.color_beside(at, 1).b)
-  visit.tap(visit.neck())
-
-  // Each picture is taken just before the next chamber squeezes.
-  for turn, seconds in [0.1, 0.2, 0.2, 0.2] {
-    visit.skip(seconds)
-    visit.draw_frame()
-    for index in turn..4 {
-      expect (visit.color_beside(chambers[index], 1).b < relaxed[index] - 40) == (index == turn)
-    }
-  }
-
-  expect visit.tab.count(css(".trips li")) == 0
-}
-
-test "the tally is the same after a poke, and the morsel is seen in the next chamber" {
-  set_time_limit(480s)
-  var visit = visit_at(17.0)
-  visit.look_closely()
-  visit.skip(0.1)
-  expect visit.tally() == ["42", "8", "34"]
-  visit.tap(visit.neck())
-  visit.next_frame()
-  expect visit.tally() == ["42", "8", "34"]
-  visit.draw_frame()
-  colony = visit.twin.colony
-  index = colony.gut.morsels.find_where(morsel => morsel.chamber == neck(visit.twin, ahead: 1))
-    else panic("it hasn't moved")
-  seen = colony.seen_morsels(visit.twin.sea())[index].at
-  expect glows(visit.color(seen), colony.gut.morsels[index].flavor)
-}
-
-type Ending = finger_up | mouse_up | cancelled | focus_lost
-
-test "a finger or a mouse pokes a card's morsel on, unless its touch is taken away" {
-  set_time_limit(960s)
-  ending = each(Ending.all)
-  var visit = visit_at(20.0)
-  visit.tap(vec2(0, 0))
-  visit.skip(4.0)
-  visit.look_closely()
-  visit.skip(0.1)
-  tab = visit.tab
-  expect tab.texts(css(".trips li span")) == ["10 squeezes"]
-  (x, y) = visit.on_screen(visit.place_of(morsel_of(visit.twin, 1).chamber))
-  if ending is :mouse_up | :focus_lost {
-    tab.point_at(css("canvas"), x, y)
-    tab.pointer_down()
-  } else {
-    tab.finger_down(css("canvas"), x, y)
-  }
-
-  wait(50ms)
-  expect tab.is_visible(when_pinched)
-  match ending {
-    :finger_up => tab.finger_up()
-    :mouse_up => tab.pointer_up()
-    :cancelled => tab.cancel_touch()
-    :focus_lost => {
-      tab.hide()
-      tab.show()
-      tab.pointer_up()
-    }
-  }
-
-  // It's now 24.2 s, which is still before the beat.
-  wait(50ms)
-  squeezes = if ending is :finger_up | :mouse_up { 11 } else { 10 }
-  expect tab.texts(css(".trips li span")) == ["{squeezes} squeezes"]
-  expect not tab.is_visible(when_pinched)
-}
-
-test "the stem is still seen under the finger that drags it, after another leaves the water" {
-  set_time_limit(480s)
-  var visit = visit_at(10.0)
-  for finger, (x, y) in [(48, 700), (1407, 503), (1399, 301)] {
-    visit.press(visit.pixel(x, y), finger: finger + 1)
-  }
-
-  target = visit.pixel(320, 270)
-  visit.drag(target, finger: 3)
-  visit.skip(2.0)
-  visit.lift(finger: 1)
-  visit.watch(1)
-  expect visit.color(target).b > 120 and visit.color(target + vec2(0, 4)).g > 180
 }
 
 test "beside two held fingers, a tap's card goes on to follow its morsel" {

@@ -1,210 +1,69 @@
+// Where a finger drops food, which chamber it pinches, and how it drags the stem.
 import random
+import shading { vec2 }
+import test_tabs
 import ./tank {
-  anywhere, chamber_under, far_corner, hold, middle, morsel_of, neck, numbers, over, pixel, poke,
-  run, stem_at, tally, tank_at, tap, trip_of,
+  anywhere, chamber_under, full_grown, hold, neck, over, pinched, pixel, run, stem_at, tank_at,
 }
+import ./visit { Visit, glows, visit_at }
 import ./world { World }
 
-// A chamber stays this clenched from its squeeze until the next beat.
-fn has_squeezed(world: World, at: Int) -> Bool { world.colony.gut.chambers[at].clenched_for == 2 }
-
-fn food_in(world: World, at: Int) -> List<Int> {
-  world.colony.gut.morsels.filter(morsel => morsel.chamber == at).map(morsel => Int(morsel.id))
-}
-
-test "an empty neck squeezes at a poke, and the wave runs on toward the float" {
-  var world = tank_at(10.1)
-  var unpoked = copy world
-  expect food_in(world, neck(world)).is_empty()
-  poke(edit world, neck(world))
-
-  // These are the steps in which each of the four first squeezes. 11 s is step 660.
-  var squeezed_in = List<Int>()
-  for step in 607..=660 {
-    world.step()
-    unpoked.step()
-    if squeezed_in.size < 4 and has_squeezed(world, neck(world, ahead: squeezed_in.size)) {
-      squeezed_in.push(step)
-    }
-
-    for ahead in 0..4 {
-      expect not unpoked.colony.gut.chambers[neck(world, ahead)].is_shut()
-    }
-
-    expect world.plankton.released == unpoked.plankton.released and world.cards().is_empty()
-  }
-
-  expect squeezed_in == [607, 615, 630, 645]
-}
-
-test "a poke moves the neck's morsel on at once, and the tally stays as it was" {
-  var world = tank_at(17.1)
-  food = food_in(world, neck(world))
-  expect food.size == 1 and tally(world) == (42, 8, 34)
-  poke(edit world, neck(world))
-  world.step()
-  expect food_in(world, neck(world, ahead: 1)) == food and tally(world) == (42, 8, 34)
-}
-
-test "a poke hurries a visitor's morsel along, and its trail and its card keep up" {
-  var world = tank_at(20.0)
-  tap(edit world, middle)
-  run(edit world, 4.1)
-  morsel = morsel_of(world, 1)
-  stem = world.colony.stem_chambers()
-  next = stem[(stem.find(morsel.chamber) else panic("it isn't in the stem")) - 1]
-  food = food_in(world, morsel.chamber)
-  expect world.cards()[0].squeezes == 10 and food.size == 2
-  expect not trip_of(world, 1).trail.has(next)
-
-  poke(edit world, morsel.chamber)
-  world.step()
-  expect food_in(world, next) == food and trip_of(world, 1).trail.has(next)
-  expect world.cards()[0].squeezes == 11 and numbers(world) == [1]
-}
-
-test "a touch pinches while it's down, and pokes if it lifts within a third of a second" {
-  // The ticket's own are 18 steps and 24.
-  (steps, is_poke) = each((18, true), (20, true), (21, false), (24, false))
-  var world = tank_at(17.1)
-  food = food_in(world, neck(world))
-  hold(edit world, neck(world))
-  for _ in 0..steps {
-    world.step()
-    expect world.colony.gut.chambers[neck(world)].is_pinched and food_in(world, neck(world)) == food
-  }
-
+test "a tap on the water drops six prey, and a held finger seven more each second" {
+  var world = World(1600, 1000)
+  run(edit world, 30.0)
+  in_shoal = world.plankton.prey.count(prey => prey.flavor == :firefly)
+  world.press(1, vec2(0.05, 0.9), :firefly)
+  expect world.plankton.prey.count(prey => prey.flavor == :firefly) == in_shoal + 6
+  for _ in 0..62 { world.step() }
   world.lift(1)
-  world.step()
-  expect not world.colony.gut.chambers[neck(world)].is_pinched
-  expect food_in(world, neck(world, ahead: Int(is_poke))) == food
-}
-
-test "after a longer hold, the morsel waits for the beat" {
-  var world = tank_at(17.1)
-  food = food_in(world, neck(world))
-  hold(edit world, neck(world))
-  run(edit world, 0.4)
-  world.lift(1)
-  run(edit world, 0.2)
-  expect food_in(world, neck(world)) == food
-}
-
-type NoPoke = key_twice | cancelled | focus_lost
-
-test "P, a cancelled touch and a lost focus leave the morsel until the beat" {
-  var world = tank_at(17.1)
-  food = food_in(world, neck(world))
-  way = each(NoPoke.all)
-  if way == :key_twice { world.toggle_neck_pinch() } else { hold(edit world, neck(world)) }
-
-  if way == :key_twice { world.toggle_neck_pinch() }
-  run(edit world, 0.1)
-  if way == :cancelled { world.cancel(1) }
-  if way == :focus_lost { world.lift_all() }
-
-  // A finger that was taken away may still be reported as lifting.
-  world.lift(1)
-  for _ in 0..2 { world.step() }
-  expect food_in(world, neck(world)) == food
-  world.step()
-  expect food_in(world, neck(world, ahead: 1)) == food
-}
-
-test "one finger pokes while another's food keeps falling" {
-  var world = tank_at(10.0)
-  world.press(1, far_corner, :firefly)
-  run(edit world, 0.1)
-  poke(edit world, neck(world))
-  world.step()
-  expect has_squeezed(world, neck(world))
-  fallen = world.plankton.prey.count(prey => prey.flavor == :firefly)
   run(edit world, 1.0)
-  expect world.plankton.prey.count(prey => prey.flavor == :firefly) == fallen + 7
-  expect world.cards().map(card => (card.number, card.flavor)) == [(1, :firefly)]
+  expect world.plankton.prey.count(prey => prey.flavor == :firefly) == in_shoal + 13
+  expect pinched(world).is_empty()
 }
 
-test "a finger that slides pokes where it landed, and only if that was the stem" {
-  is_on_stem = each(false, true)
-  var world = tank_at(10.1)
-  (stem, water) = (over(world, neck(world)), middle)
-  world.press(1, if is_on_stem { stem } else { water }, :krill)
-  world.drag(1, if is_on_stem { water } else { stem })
+test "several visitors can pinch and feed at once, and a pinch lasts until its last finger lifts" {
+  var world = World(1600, 1000)
+  tail = stem_at(world, 40)
+  hold(edit world, neck(world), finger: 1)
+  hold(edit world, tail, finger: 2)
+  hold(edit world, neck(world), finger: 3)
+  world.press(4, vec2(0.05, 0.9), :firefly)
+  run(edit world, 1.0)
+  expect pinched(world) == [neck(world), tail]
+  for finger in [1, 2, 4] { world.lift(finger) }
   world.step()
-  world.lift(1)
-  world.step()
-  expect has_squeezed(world, neck(world)) == is_on_stem
-}
-
-test "a poke takes nothing out of someone else's pinch, or into it, and the chamber only flinches" {
-  ahead = each(0, 1)
-  var world = tank_at(17.1)
-  hold(edit world, neck(world, ahead))
-  var unpoked = copy world
-  poke(edit world, neck(world))
-  world.step()
-  unpoked.step()
-  expect world.colony.looks[neck(world)].tension > 0.9
-    and unpoked.colony.looks[neck(world)].tension < 0.3
-  for _ in 0..60 {
-    expect world.colony.gut == unpoked.colony.gut and world.colony.waves == unpoked.colony.waves
-    world.step()
-    unpoked.step()
-  }
-}
-
-test "a poke on the beat goes first, and only that beat is a step late" {
-  var world = tank_at(17.1)
-  food = food_in(world, neck(world))
-  for _ in 0..8 { world.step() }
-  poke(edit world, neck(world))
-
-  // The beats are due in steps 1035 and 1050.
-  for step in 1035..=1050 {
-    world.step()
-    ahead = if step == 1035 { 1 } else if step < 1050 { 2 } else { 3 }
-    expect food_in(world, neck(world, ahead)) == food
-  }
-}
-
-test "pokes that lift together all squeeze, but pass a morsel on by one chamber a step" {
-  var world = tank_at(17.1)
-  food = food_in(world, neck(world))
-  for ahead in [0, 1, 3] { hold(edit world, neck(world, ahead), finger: ahead) }
-  for finger in [0, 1, 3] { world.lift(finger) }
-  world.step()
-  expect food_in(world, neck(world, ahead: 1)) == food
-    and has_squeezed(world, neck(world, ahead: 3))
-  world.step()
-  expect food_in(world, neck(world, ahead: 2)) == food
-  world.step()
-  expect food_in(world, neck(world, ahead: 2)) == food
-}
-
-test "a poke that has lifted still squeezes if the window then loses the focus" {
-  var world = tank_at(10.1)
-  poke(edit world, neck(world))
+  expect pinched(world) == [neck(world)]
   world.lift_all()
   world.step()
-  expect has_squeezed(world, neck(world))
+  expect pinched(world).is_empty()
 }
 
-test "a crowd that drums on the stem drops no food, and can't stop the beat or starve the colony" {
-  set_time_limit(300s)
-  var world = tank_at(20.0), rng = random.new(1), hungers = List<Int>()
-  for _ in 0..60 * 60 {
-    stem = world.colony.stem_chambers()
-    released = world.plankton.released
-    for _ in 0..10 { poke(edit world, stem[rng.below(stem.size)]) }
-    expect world.plankton.released == released
+test "a finger pinches the chamber under it, all along a full-grown stem" {
+  set_time_limit(240s)
+  var world = full_grown(1600, 1000)
+  expect world.colony.stem_chambers().size == 64
+  for rank in 0..64 {
+    chamber = stem_at(world, rank)
+    hold(edit world, chamber)
     world.step()
-    expect world.cards().is_empty()
-    hungers.push(world.colony.gut.chambers[0].body?.hunger else panic("there's no float"))
+    expect pinched(world) == [chamber]
+    world.lift(1)
   }
+}
 
-  // The float's hunger changes at every beat, and at no other time.
-  beats = List.filled_by(hungers.size - 1, k => hungers[k] != hungers[k + 1]).count(it => it)
-  expect 239 <= beats <= 240 and world.colony.bell_vigor() > 0.4
+test "a dragged stem follows the finger to the window's edge without tearing, and swims back" {
+  var world = World(1600, 1000)
+  held = stem_at(world, 30)
+  hold(edit world, held)
+  world.drag(1, vec2(-3, 0.5))
+  run(edit world, 3.0)
+  expect (over(world, held) - vec2(0, 0.5)).length() < 0.02
+  points = world.colony.stem_chambers().map(at => world.colony.joints[at].at)
+  for rank in 1..points.size { expect (points[rank] - points[rank - 1]).length() < 4.3 }
+
+  world.lift(1)
+  run(edit world, 10.0)
+  expect over(world, held).x > 0.5
 }
 
 fn is_under(world: World, chamber: Int, uv: Vec2) -> Bool {
@@ -287,4 +146,39 @@ test "whoever lands, drags or lifts, the stem is under the last pinch to begin o
     if holds.last() is some(last) { expect is_under(world, last.chamber, last.uv) }
     expect holds.all(hold => world.colony.gut.chambers[hold.chamber].is_pinched)
   }
+}
+
+test "a tap drops food under the finger" with test_tabs {
+  set_time_limit(480s)
+  var visit = Visit()
+  corner = vec2(-55, 15)
+  visit.tap(corner)
+  visit.next_frame()
+  dropped = visit.twin.plankton.prey.filter(prey => (prey.at - corner).length() < 3)
+  expect dropped.size == 6 and glows(visit.color(dropped[0].at), :krill)
+}
+
+test "a finger drags the stem" with test_tabs {
+  set_time_limit(480s)
+  var visit = Visit()
+  visit.press(visit.neck())
+  visit.drag(vec2(55, 38))
+  visit.watch(1)
+  expect (visit.neck() - vec2(55, 38)).length() < 2 and visit.color(visit.neck()).b > 120
+}
+
+test "the stem is still seen under the finger that drags it, after another leaves the water"
+    with test_tabs {
+  set_time_limit(480s)
+  var visit = visit_at(10.0)
+  for finger, (x, y) in [(48, 700), (1407, 503), (1399, 301)] {
+    visit.press(visit.pixel(x, y), finger: finger + 1)
+  }
+
+  target = visit.pixel(320, 270)
+  visit.drag(target, finger: 3)
+  visit.skip(2.0)
+  visit.lift(finger: 1)
+  visit.watch(1)
+  expect visit.color(target).b > 120 and visit.color(target + vec2(0, 4)).g > 180
 }

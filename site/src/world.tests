@@ -31,36 +31,6 @@ test "a full-grown colony that's left alone neither starves nor has its fill, on
   expect vigors.sum() / 420 < 0.9
 }
 
-test "a tap on the water drops six prey, and a held finger seven more each second" {
-  var world = World(1600, 1000)
-  run(edit world, 30.0)
-  in_shoal = world.plankton.prey.count(prey => prey.flavor == :firefly)
-  world.press(1, vec2(0.05, 0.9), :firefly)
-  expect world.plankton.prey.count(prey => prey.flavor == :firefly) == in_shoal + 6
-  for _ in 0..62 { world.step() }
-  world.lift(1)
-  run(edit world, 1.0)
-  expect world.plankton.prey.count(prey => prey.flavor == :firefly) == in_shoal + 13
-  expect pinched(world).is_empty()
-}
-
-test "several visitors can pinch and feed at once, and a pinch lasts until its last finger lifts" {
-  var world = World(1600, 1000)
-  tail = stem_at(world, 40)
-  hold(edit world, neck(world), finger: 1)
-  hold(edit world, tail, finger: 2)
-  hold(edit world, neck(world), finger: 3)
-  world.press(4, vec2(0.05, 0.9), :firefly)
-  run(edit world, 1.0)
-  expect pinched(world) == [neck(world), tail]
-  for finger in [1, 2, 4] { world.lift(finger) }
-  world.step()
-  expect pinched(world) == [neck(world)]
-  world.lift_all()
-  world.step()
-  expect pinched(world).is_empty()
-}
-
 // The brightness of each bell that's ahead of this chamber, and of each that's behind it.
 fn bells_around(world: World, chamber: Int) -> (List<F32>, List<F32>) {
   (all, ahead) = (brightness(world), world.colony.members(:bell).count(at => at < chamber))
@@ -90,34 +60,6 @@ test "a full-grown colony's big bells fade beyond a pinch, and each recovers, fe
 
   expect brightest.all(vigor => vigor > 0.8)
   expect world.colony.bell_vigor() > 0.6
-}
-
-test "a finger pinches the chamber under it, all along a full-grown stem" {
-  set_time_limit(240s)
-  var world = full_grown(1600, 1000)
-  expect world.colony.stem_chambers().size == 64
-  for rank in 0..64 {
-    chamber = stem_at(world, rank)
-    hold(edit world, chamber)
-    world.step()
-    expect pinched(world) == [chamber]
-    world.lift(1)
-  }
-}
-
-test "a dragged stem follows the finger to the window's edge without tearing, and swims back" {
-  var world = World(1600, 1000)
-  held = stem_at(world, 30)
-  hold(edit world, held)
-  world.drag(1, vec2(-3, 0.5))
-  run(edit world, 3.0)
-  expect (over(world, held) - vec2(0, 0.5)).length() < 0.02
-  points = world.colony.stem_chambers().map(at => world.colony.joints[at].at)
-  for rank in 1..points.size { expect (points[rank] - points[rank - 1]).length() < 4.3 }
-
-  world.lift(1)
-  run(edit world, 10.0)
-  expect over(world, held).x > 0.5
 }
 
 type Percent = u8 where it <= 100
