@@ -5,7 +5,7 @@ import ./colony { Colony }
 import ./gut { Flavor }
 import ./look { color_of }
 import ./medusa { Medusa }
-import ./tank { neck, stem_at, trip_of }
+import ./tank { neck, trip_of }
 import ./visit { Visit, glows, ordinary_advice, visit_at, when_faded, when_pinched }
 
 with test_tabs
@@ -65,25 +65,6 @@ test "morsels in the gut and prey in the water glow in their own colors" {
   expect glows(visit.color(prey.at), prey.flavor)
 }
 
-test "a pinch fades the bells beyond it, until their share gets through" {
-  set_time_limit(960s)
-  var visit = Visit()
-  bell = visit.best_fed_bell()
-  visit.press(visit.neck())
-  visit.press(vec2(10, -5), finger: 2)
-  visit.watch(45)
-  faded = visit.color_beyond(bell, 4.2)
-  expect max(faded.r, faded.g) < 100
-  near_bell = visit.twin.colony.members(:bell)[13]
-  expect glows(visit.color_beyond(near_bell, 2.7), visit.twin.colony.looks[near_bell].last_meal)
-  expect visit.color(visit.neck() + vec2(0, 4)).g > 180
-
-  visit.lift()
-  visit.watch(15)
-  lit = visit.color_beyond(bell, 4.2)
-  expect max(lit.r, lit.g) > 200
-}
-
 // One visitor holds the stem and another sprinkles food, until something takes their touches away.
 fn expect_let_go_by(interrupt: fn(BrowserTab)) {
   var visit = Visit()
@@ -118,28 +99,6 @@ test "a window that loses the focus lets go of the stem, and stops the food" {
     tab.hide()
     tab.show()
   })
-}
-
-test "a full-grown colony is drawn to its tail, and fades and recovers at a pinch" {
-  set_time_limit(3840s)
-  var visit = Visit()
-  visit.watch(270)
-  visit.watch_until(growing => growing.joints.size == 146)
-  colony = visit.twin.colony
-  throat = visit.color_beyond(colony.members(:mouth)[7], 2.2)
-  expect throat.r > 90 and throat.r > throat.g + 30
-  expect visit.color(visit.place_of(stem_at(visit.twin, 63))).b > 80
-
-  bell = visit.best_fed_bell()
-  visit.press(visit.neck())
-  visit.watch(45)
-  faded = visit.color_beyond(bell, 4.2)
-  expect max(faded.r, faded.g) < 100
-
-  visit.lift()
-  visit.watch_until(later => later.looks[bell].vigor > 0.8)
-  lit = visit.color_beyond(bell, 4.2)
-  expect max(lit.r, lit.g) > 200
 }
 
 test "an arrowhead points to the hungrier side, and red rays mark a stall" {

@@ -1,9 +1,11 @@
+import random
 import shading { vec2 }
 import ./gut { Flavor }
 import ./tank {
-  far_corner, hold, lips, middle, neck, numbers, over, pixel, run, run_until, tank_at, tap, trip_of,
+  far_corner, hold, jostle, lips, middle, neck, numbers, over, pixel, run, run_until, tank_at, tap,
+  trip_of,
 }
-import ./world { World }
+import ./world { World, forget_trips }
 
 fn marked(world: World, number: Int) -> Int {
   trip = trip_of(world, number)
@@ -148,4 +150,21 @@ test "when someone taps or presses F at every step, each ending is up for just t
   }
 
   expect endings >= 3
+}
+
+test "every prey and morsel goes the same way, whether or not any is followed" {
+  set_time_limit(300s)
+  var followed = World(1600, 900), rng = random.new(1), meals = 0
+  var plain = copy followed, same_rng = copy rng
+  for _ in 0..120 {
+    jostle(edit followed, edit rng)
+    jostle(edit plain, edit same_rng)
+    forget_trips(edit plain)
+    run(edit followed, 1.0)
+    run(edit plain, 1.0)
+    expect followed.colony == plain.colony and followed.plankton.prey == plain.plankton.prey
+    meals += followed.cards().count(card => card.news is :eaten_by(_))
+  }
+
+  expect meals > 0
 }

@@ -1,0 +1,48 @@
+// Who gives way when the water is full.
+import shading { vec2 }
+import ./gut { Morsel }
+import ./tank { tap }
+import ./world { World, in_clear_water }
+
+// Takes a step, and returns the morsels that were swallowed in it.
+fn step_and_swallow(edit world: World) -> List<Morsel> {
+  before = world.colony.gut.swallowed
+  world.step()
+  world.colony.gut.morsels.filter(morsel => morsel.id >= before)
+}
+
+test "the food from a whole hand on the glass gets to the mouths" {
+  set_time_limit(120s)
+  var world = in_clear_water(), swallowed = 0
+  for finger in 0..5 {
+    world.press(finger, vec2(0.1 + F32(finger) * 0.02, 0.9), :firefly)
+  }
+
+  for _ in 0..30 * 60 {
+    swallowed += step_and_swallow(edit world).count(morsel => morsel.flavor == :firefly)
+  }
+
+  expect swallowed >= 20
+}
+
+type Feeding = holding | drumming
+
+test "however a crowd feeds it, the crowd's food gets in, and so does one other visitor's tap" {
+  set_time_limit(300s)
+  (fingers, feeding) = (each(3, 10), each(Feeding.all))
+  corner = vec2(F32(each(0.05, 0.95)), F32(each(0.05, 0.95)))
+  var world = in_clear_water(), crowds = 0, visitors = 0
+  for tick in 0..30 * 60 {
+    if tick == 0 or (feeding == :drumming and tick % 15 == 0) {
+      for finger in 0..fingers { world.press(finger, corner, :firefly) }
+    }
+
+    if tick == 10 * 60 { tap(edit world, vec2(0.5, 0.8)) }
+    swallowed = step_and_swallow(edit world)
+    crowds += swallowed.count(morsel => morsel.flavor == :firefly)
+    visitors += swallowed.count(morsel => morsel.flavor == :krill)
+    expect world.plankton.prey.size <= 200
+  }
+
+  expect crowds >= 20 and visitors >= 3
+}
