@@ -1,10 +1,12 @@
 import random { Rng }
 import shading { vec2 }
+import test_tabs { css }
 import ./anatomy { plan }
 import ./gut { Gut }
 import ./tank {
   hold, jostle, lips, meal_of, middle, numbers, poke, run, run_until, tally, tank_at, tap, trip_of,
 }
+import ./visit { Visit, visit_at }
 import ./world { World }
 
 fn says(world: World, number: Int) -> Text {
@@ -212,4 +214,40 @@ test "a card names the float just when the float has eaten its morsel" {
   }
 
   panic("the float has had none in twenty minutes")
+}
+
+test "a card shows its trip from the tap until eight seconds after the meal, in place of the label"
+    with test_tabs {
+  set_time_limit(480s)
+  var visit = visit_at(20.0, frames_per_second: 10)
+  expect visit.tab.count(css(".tag")) == 1 and visit.tab.count(css(".trips li")) == 0
+  visit.tap(vec2(0, 0))
+  visit.choose(:copepod)
+  expect visit.card(1) == ["1", "Krill", "0 squeezes", "Swimming to a mouth."]
+  expect visit.tab.count(css(".tag")) == 0
+
+  visit.skip(15.5)
+  expect visit.card(1) == ["1", "Krill", "40 squeezes", "A swimming bell ate it."]
+  expect visit.tally() == ["78", "16", "62"]
+  visit.skip(7.9)
+  expect visit.tab.count(css(".tag")) == 0 and visit.tab.count(css(".trips li")) == 1
+  visit.skip(0.1)
+  expect visit.tab.count(css(".tag")) == 1 and visit.tab.count(css(".trip-1")) == 0
+}
+
+test "a tap on a card drops food in the water behind it" with test_tabs {
+  set_time_limit(480s)
+  var visit = Visit()
+  visit.tap(vec2(0, 0))
+  visit.choose(:firefly)
+  box = visit.tab.bounding_box(css(".trips li"))
+  (x, y) = (box.x + box.width / 2.0, box.y + 2.0)
+  visit.tab.finger_down(css("html"), x, y)
+  visit.twin.press(1, vec2(F32(x) / 800, F32(y) / 500), :firefly)
+  visit.lift()
+  visit.watch(2)
+  expect visit.card(2) == ["2", "Sea fireflies", "0 squeezes", "Swimming to a mouth."]
+  prey = visit.twin.plankton.prey.filter(prey => prey.flavor == :firefly).max_by(prey => prey.id)
+    else panic("nothing was dropped")
+  expect visit.color(prey.at).g > 200
 }

@@ -1,7 +1,9 @@
 // Who gives way when the water is full.
 import shading { vec2 }
+import test_tabs { css }
 import ./gut { Morsel }
 import ./tank { tap }
+import ./visit { visit_at }
 import ./world { World, in_clear_water }
 
 // Takes a step, and returns the morsels that were swallowed in it.
@@ -45,4 +47,20 @@ test "however a crowd feeds it, the crowd's food gets in, and so does one other 
   }
 
   expect crowds >= 20 and visitors >= 3
+}
+
+test "beside two held fingers, a tap's card goes on to follow its morsel" with test_tabs {
+  set_time_limit(480s)
+  var visit = visit_at(10.0)
+  visit.press(visit.pixel(800, 450), finger: 2)
+  visit.press(visit.pixel(832, 450), finger: 3)
+  visit.skip(30.0)
+  visit.choose(:firefly)
+  visit.tap(visit.pixel(1120, 450))
+  visit.skip(1.0)
+  expect visit.tab.texts(css(".trips li:has(.food-firefly) p")) == ["Swimming to a mouth."]
+  visit.watch_until(colony => colony.gut.morsels.any(morsel => morsel.flavor == :firefly))
+  card = visit.twin.cards().first_where(card => card.flavor == :firefly) else panic("it has gone")
+  expect card.news is not :swimming | :got_away
+  expect visit.tab.texts(css(".trips li:has(.food-firefly) p")) == [card.words()]
 }

@@ -1,5 +1,7 @@
 import shading { vec2 }
+import test_tabs { css }
 import ./tank { brightness, pixel, run, tank_at }
+import ./visit { Visit, visit_at, when_faded }
 import ./world { World }
 
 test "the mood follows a pinch, the hunger after it, and a feast" {
@@ -28,8 +30,7 @@ test "after a long pinch with a full gut, there isn't plenty for all until no be
   world.lift(1)
   run(edit world, 1.0)
   expect brightness(world)[..10].all(bell => bell < 0.1)
-  expect Report(world.colony).mood.words
-    == "Its bells have faded. Tap the water by a red mouth to feed it."
+  expect Report(world.colony).mood.words == when_faded
 
   var moods = [Mood.hungry].list()
   while brightness(world).any(bell => bell < 0.1) {
@@ -39,4 +40,31 @@ test "after a long pinch with a full gut, there isn't plenty for all until no be
   }
 
   expect moods == [:hungry, :content] and Report(world.colony).mood == :stuffed
+}
+
+test "the advice says that the bells have faded while they're black, though the gut is full"
+    with test_tabs {
+  set_time_limit(960s)
+  var visit = visit_at(20.0)
+  visit.press_p()
+  visit.press(visit.pixel(640, 405))
+  visit.skip(120.0)
+  visit.press_p()
+  visit.lift()
+  visit.watch(1)
+  faded = visit.color_beyond(visit.best_fed_bell(), 4.2)
+  expect max(faded.r, faded.g) < 100
+  expect visit.tab.is_visible(when_faded)
+}
+
+test "the tally counts what's been swallowed, what's in the gut and what's been digested"
+    with test_tabs {
+  set_time_limit(480s)
+  var visit = Visit()
+  visit.watch(8)
+  gut = visit.twin.colony.gut
+  (in_gut, digested) = (gut.morsels.size, gut.digested.sum())
+  expect 0 < in_gut < digested
+  expect visit.tab.texts(css("dt")) == ["swallowed", "in the gut", "digested"]
+  expect visit.tally() == ["{in_gut + digested}", "{in_gut}", "{digested}"]
 }

@@ -1,5 +1,13 @@
-import test_tabs
+import test_tabs { css }
 import ./visit { Visit }
+
+test "the water is deep blue, and darker below" with test_tabs {
+  set_time_limit(480s)
+  tab = Visit().tab
+  (top, bottom) = (tab.color_at(css("canvas"), 20.0, 4.0), tab.color_at(css("canvas"), 20.0, 396.0))
+  expect top.b > top.g > top.r
+  expect top.b > bottom.b + 15 and bottom.b > 10
+}
 
 test "a flake of snow stands out from the water beside it" with test_tabs {
   set_time_limit(480s)

@@ -2,7 +2,7 @@ import test_tabs { css }
 import ./bodies
 import ./sea { Sea }
 import ./tank { run }
-import ./visit { visit_at }
+import ./visit { Visit, visit_at }
 import ./world { World }
 
 test "each label points at a body of its own kind, with a pause after it" {
@@ -18,6 +18,23 @@ test "each label points at a body of its own kind, with a pause after it" {
     expect tag.stop.name == name
     expect colony.members(role).any(at => (colony.joints[at].at - tag.subject).length() < 3.1)
     expect tag_at(colony, F64(number) * 14.0 + 10.0) is none
+  }
+}
+
+test "a label names a mouth, and then a bell, and all the words fit on a phone" with test_tabs {
+  set_time_limit(480s)
+  var visit = Visit()
+  expect visit.tab.texts(css(".tag *")) == ["Mouth", "It eats for everyone."]
+  label = visit.tab.bounding_box(css(".tag"))
+  (x, y) = visit.on_screen(visit.twin.tag()?.at else panic("there's no label"))
+  expect (label.x + label.width / 2.0 - x).hypot(label.y + label.height / 2.0 - y) < 2.0
+
+  visit.tab.resize(390, 800)
+  visit.watch(15)
+  expect visit.tab.texts(css(".tag strong")) == ["Swimming bell"]
+  for part in ["h1", ".tally", ".tag", ".segmented"] {
+    box = visit.tab.bounding_box(css(part))
+    expect box.x >= 0.0 and box.x + box.width <= 390.0
   }
 }
 

@@ -1,10 +1,12 @@
 import random
 import shading { vec2 }
+import test_tabs { css }
 import ./gut { Flavor }
 import ./tank {
   far_corner, hold, jostle, lips, middle, neck, numbers, over, pixel, run, run_until, tank_at, tap,
   trip_of,
 }
+import ./visit { visit_at }
 import ./world { World, forget_trips }
 
 fn marked(world: World, number: Int) -> Int {
@@ -128,6 +130,20 @@ test "a tap two seconds after an ending only feeds, and one after four takes its
   expect world.cards()[2] == cards[2]
   tap(edit world, pixel(800, 450), flavor: :firefly)
   expect world.cards()[2].flavor == :firefly and world.cards()[2].words() == "Swimming to a mouth."
+}
+
+test "an ending stays on its card through a tap two seconds later, and gives way after four"
+    with test_tabs {
+  set_time_limit(480s)
+  var visit = visit_at(20.0)
+  for (x, y) in [(800, 450), (48, 700), (1550, 760)] { visit.tap(visit.pixel(x, y)) }
+  visit.choose(:firefly)
+  while not trip_of(visit.twin, 3).has_ended() { visit.next_frame() }
+  for words in ["A swimming bell ate it.", "Swimming to a mouth."] {
+    visit.skip(2.0)
+    visit.tap(vec2(0, 0))
+    expect visit.tab.texts(css("li.trip-3 p")) == [words]
+  }
 }
 
 test "when someone taps or presses F at every step, each ending is up for just three seconds" {
