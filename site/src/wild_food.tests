@@ -39,13 +39,6 @@ test "a shoal comes by after forty seconds, unless there's a visitor" {
   expect visited.plankton.prey.all(prey => prey.flavor == :copepod)
 }
 
-test "no shoal comes while a visitor holds the stem" {
-  var world = in_clear_water()
-  hold(edit world, neck(world))
-  run(edit world, 41.0)
-  expect world.plankton.prey.all(prey => prey.flavor == :copepod)
-}
-
 type Presence = on_stem | on_water | pinching_key | feeding_key
 
 test "whatever a visitor does, the next shoal comes forty seconds after they've stopped" {
