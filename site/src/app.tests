@@ -1,7 +1,8 @@
 // What the page itself handles: the GPU, the keys, and touches that the browser takes away.
 import shading { vec2 }
 import test_tabs { BrowserTab, css, open_tab, wait }
-import ./visit { Visit, glows, ordinary_advice, when_pinched }
+import ./tank { chamber_under, neck, pixel }
+import ./visit { Visit, glows, ordinary_advice, visit_at, when_pinched }
 
 with test_tabs
 
@@ -39,6 +40,29 @@ test "the keys drop the chosen food, and pinch and let go" {
   visit.press_p()
   visit.next_frame()
   expect visit.tab.is_visible(ordinary_advice)
+}
+
+test "P's pinch outlasts the key's repeats and a touch on the neck, but not a lost focus" {
+  set_time_limit(480s)
+  var visit = visit_at(10.0)
+  tab = visit.tab
+  expect chamber_under(visit.twin, pixel(1407, 503)) == neck(visit.twin)
+  tab.key_down("p")
+  for _ in 0..3 { tab.key_repeat("p") }
+  tab.key_up("p")
+  visit.skip(1.0)
+  expect tab.is_visible(when_pinched)
+
+  visit.press(visit.pixel(1407, 503))
+  visit.skip(1.0)
+  visit.lift()
+  visit.skip(1.0)
+  expect tab.is_visible(when_pinched) and tab.count(css(".trips li")) == 0
+
+  tab.hide()
+  tab.show()
+  visit.skip(0.2)
+  expect tab.is_visible(ordinary_advice)
 }
 
 // One visitor holds the stem and another sprinkles food, until something takes their touches away.

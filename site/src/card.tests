@@ -235,6 +235,16 @@ test "a card shows its trip from the tap until eight seconds after the meal, in 
   expect visit.tab.count(css(".tag")) == 1 and visit.tab.count(css(".trip-1")) == 0
 }
 
+test "a card counts one squeeze, and then two squeezes" with test_tabs {
+  set_time_limit(480s)
+  var visit = visit_at(20.0)
+  visit.tap(visit.pixel(800, 450))
+  visit.skip(1.8)
+  expect visit.card(1)[2] == "1 squeeze"
+  visit.skip(0.2)
+  expect visit.card(1)[2] == "2 squeezes"
+}
+
 test "a tap on a card drops food in the water behind it" with test_tabs {
   set_time_limit(480s)
   var visit = Visit()

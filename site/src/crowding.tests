@@ -2,7 +2,7 @@
 import shading { vec2 }
 import test_tabs { css }
 import ./gut { Morsel }
-import ./tank { tap }
+import ./tank { pixel, run, tally, tank_at, tap }
 import ./visit { visit_at }
 import ./world { World, in_clear_water }
 
@@ -47,6 +47,18 @@ test "however a crowd feeds it, the crowd's food gets in, and so does one other 
   }
 
   expect crowds >= 20 and visitors >= 3
+}
+
+test "beside five held fingers, the water stays full and a tap's morsel gets into a sated colony" {
+  set_time_limit(120s)
+  var world = tank_at(20.0)
+  for finger, x in [700, 750, 800, 850, 900] { world.press(finger, pixel(x, 450), :krill) }
+  run(edit world, 30.0)
+  tap(edit world, pixel(1120, 450), flavor: :firefly)
+  run(edit world, 30.0)
+  expect world.plankton.prey.size == 200 and tally(world) == (313, 127, 186)
+  expect world.cards().map(card => (card.number, card.flavor, card.squeezes, card.words()))
+    == [(2, :firefly, 10, "Nobody's hungry yet.")]
 }
 
 test "beside two held fingers, a tap's card goes on to follow its morsel" with test_tabs {

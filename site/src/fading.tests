@@ -1,7 +1,10 @@
 // The bells beyond a pinch fade, and light up again when it's let go.
-import shading { vec2 }
+import shading { Vec2, vec2 }
 import test_tabs
-import ./tank { brightness, full_grown, hold, lips, middle, neck, pinched, run, stem_at, tap }
+import ./tank {
+  brightness, chamber_under, full_grown, hold, is_dark, lips, middle, neck, pinched, pixel, run,
+  stem_at, tank_at, tap,
+}
 import ./visit { Visit, glows }
 import ./world { World }
 
@@ -104,6 +107,44 @@ test "a pinched float doesn't draw the food away from the bells behind it" {
   world.press(2, middle, :krill)
   run(edit world, 120.0)
   expect bells_around(world, float).1.all(vigor => vigor > 0.4)
+}
+
+// At 20 s, one visitor pinches between two mouths, and others then hold the water at these places.
+fn after_a_minute_of_feeding(places: [Vec2]) -> (List<F32>, List<F32>) {
+  var world = tank_at(20.0)
+  held = chamber_under(world, pixel(1185, 208)) else panic("that's water")
+  world.press(0, pixel(1185, 208), :krill)
+  for index, uv in places { world.press(index + 1, uv, :krill) }
+  run(edit world, 60.0)
+  bells_around(world, held)
+}
+
+test "feeding one side of a pinch lights that side alone, and feeding both lights every bell" {
+  set_time_limit(120s)
+  (ahead, behind) = after_a_minute_of_feeding([pixel(779, 405)])
+  expect ahead.size == 12 and ahead.all(is_dark)
+  expect behind.size == 3 and not behind.any(is_dark)
+
+  (fed_ahead, fed_behind) = after_a_minute_of_feeding([pixel(779, 405), pixel(1427, 714)])
+  expect (fed_ahead + fed_behind).count(bell => bell > 0.9) == 15
+}
+
+test "taps that overlap on the neck starve the big bells, and one finger's taps don't" {
+  set_time_limit(120s)
+  fingers = each(3, 1)
+  var world = tank_at(20.0)
+
+  // Each finger lands every fifteen steps, five after the one before it, and stays down for six.
+  for step in 0..60 * 60 {
+    for finger in 0..fingers {
+      if step % 15 == finger * 5 { hold(edit world, neck(world), finger) }
+      if step % 15 == (finger * 5 + 6) % 15 { world.lift(finger) }
+    }
+
+    world.step()
+  }
+
+  expect brightness(world).map(is_dark) == List.filled_by(15, bell => fingers == 3 and bell < 10)
 }
 
 test "a pinch fades the bells beyond it, until their share gets through" with test_tabs {

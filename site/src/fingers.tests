@@ -21,6 +21,19 @@ test "a tap on the water drops six prey, and a held finger seven more each secon
   expect pinched(world).is_empty()
 }
 
+test "F drops food on each mouth's tentacle in turn, beginning with the second" {
+  var world = tank_at(10.0)
+  for mouth in [1, 2, 3, 4, 0, 1] {
+    first = world.plankton.released
+    world.feed_next_mouth(:krill)
+    dropped = world.plankton.prey.filter(prey => prey.id >= first)
+    expect dropped.size == 6
+    expect dropped.all(prey => world.colony.tentacles[mouth].points.has(prey.at))
+  }
+
+  expect world.cards().size == 3
+}
+
 test "several visitors can pinch and feed at once, and a pinch lasts until its last finger lifts" {
   var world = World(1600, 1000)
   tail = stem_at(world, 40)

@@ -1,6 +1,6 @@
 import shading { vec2 }
 import test_tabs { css }
-import ./tank { brightness, pixel, run, tank_at }
+import ./tank { brightness, is_dark, pixel, run, tank_at }
 import ./visit { Visit, visit_at, when_faded }
 import ./world { World }
 
@@ -29,11 +29,11 @@ test "after a long pinch with a full gut, there isn't plenty for all until no be
   world.toggle_neck_pinch()
   world.lift(1)
   run(edit world, 1.0)
-  expect brightness(world)[..10].all(bell => bell < 0.1)
+  expect brightness(world)[..10].all(is_dark)
   expect Report(world.colony).mood.words == when_faded
 
   var moods = [Mood.hungry].list()
-  while brightness(world).any(bell => bell < 0.1) {
+  while brightness(world).any(is_dark) {
     mood = Report(world.colony).mood
     if moods.last() != mood { moods.push(mood) }
     world.step()
@@ -67,4 +67,9 @@ test "the tally counts what's been swallowed, what's in the gut and what's been 
   expect 0 < in_gut < digested
   expect visit.tab.texts(css("dt")) == ["swallowed", "in the gut", "digested"]
   expect visit.tally() == ["{in_gut + digested}", "{in_gut}", "{digested}"]
+}
+
+test "the tally has a comma once a thousand have been swallowed" with test_tabs {
+  set_time_limit(3840s)
+  expect visit_at(450.0).tally() == ["1,003", "31", "972"]
 }

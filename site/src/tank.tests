@@ -110,6 +110,8 @@ pub fn brightness(world: World) -> List<F32> {
   world.colony.members(:bell).map(at => world.colony.looks[at].vigor)
 }
 
+pub fn is_dark(bell: F32) -> Bool { bell < 0.1 }
+
 // What's been swallowed, what's in the gut and what's been digested.
 pub fn tally(world: World) -> (Int, Int, Int) {
   report = Report(world.colony)

@@ -56,6 +56,22 @@ test "a new trip takes the number of the one that ended earliest, and the others
   expect not numbers(world).has(1)
 }
 
+test "of trips that ended in the same step, the lowest gives up its number" {
+  var world = tank_at(20.0)
+  for _ in 0..3 { tap(edit world, pixel(48, 855)) }
+  world.step()
+  for _ in 0..60 { tap(edit world, pixel(48, 855), flavor: :copepod) }
+  world.step()
+  cards = world.cards()
+  expect cards.map(card => card.words()) == ["It got away.", "It got away.", "It got away."]
+
+  // That brings it to 24 s.
+  for _ in 2..4 * 60 { world.step() }
+  tap(edit world, pixel(800, 450), flavor: :firefly)
+  expect trip_of(world, 1).food.flavor == :firefly and trip_of(world, 1).stage == :swimming
+  expect world.cards()[1..] == cards[1..]
+}
+
 test "a free number is taken before that of a trip that has ended, the lowest first" {
   var world = tank_at(20.0)
   tap(edit world, middle)
