@@ -38,7 +38,7 @@ h1 { margin: 0; font: italic 400 1.7rem/1.2 Georgia, "Iowan Old Style", serif; l
 hgroup p, .keys, .tally dt { color: var(--faint); font-size: 0.8rem; }
 [role="status"] { font-size: 1.05rem; }
 
-.tag {
+.tour-label {
   position: fixed;
   display: grid;
   translate: -50% -50%;
@@ -52,7 +52,7 @@ hgroup p, .keys, .tally dt { color: var(--faint); font-size: 0.8rem; }
   pointer-events: none;
 }
 
-.tag span { color: var(--faint); }
+.tour-label span { color: var(--faint); }
 
 .legend { display: grid; gap: 0.15rem 0.7rem; width: 100%; margin: 0; padding: 0; color: var(--faint); font-size: 0.8rem; }
 .legend li { display: flex; align-items: center; gap: 0.3rem; margin: 0; }
@@ -84,8 +84,8 @@ hgroup p, .keys, .tally dt { color: var(--faint); font-size: 0.8rem; }
   line-height: 1.35;
 }
 
-.trips b, .worn { width: 1.35em; border-radius: 50%; background: var(--trip); color: #020616; text-align: center; text-shadow: none; }
-.worn { position: fixed; translate: -50% -50%; font-size: max(1.35rem, 3.4vmin); line-height: 1.35; pointer-events: none; }
+.trips b, .trip-badge { width: 1.35em; border-radius: 50%; background: var(--trip); color: #020616; text-align: center; text-shadow: none; }
+.trip-badge { position: fixed; translate: -50% -50%; font-size: max(1.35rem, 3.4vmin); line-height: 1.35; pointer-events: none; }
 .trips strong { color: var(--food); font-weight: normal; }
 .trips span { margin-left: auto; color: var(--faint); font-variant-numeric: tabular-nums; }
 .trips p { width: 100%; font-size: 0.85rem; }

@@ -6,7 +6,7 @@ import shading { Vec2, vec2 }
 import widgets/shortcuts { Command, Listener }
 import ./gut { Flavor }
 import ./picture
-import ./placard { Label, Placard, TripNumber }
+import ./placard { Placard, TourLabel, TripBadge }
 import ./report { Report }
 import ./sea
 import ./trail
@@ -115,9 +115,11 @@ view Page() {
       on.pointercancel={cancel(event.id)}
     ></canvas>
     if @tank is some(world) {
-      if world.tag() is some(tag) { <Label tag={tag} uv={world.sea().to_window(tag.at)}/> }
+      if world.shown_label() is some(label) {
+        <TourLabel label={label} uv={world.sea().to_window(label.at)}/>
+      }
       for badge in trail.badges(world) {
-        <TripNumber number={badge.number} uv={world.sea().to_window(badge.at)}/>
+        <TripBadge number={badge.number} uv={world.sea().to_window(badge.at)}/>
       }
       <Placard report={Report(world.colony)} cards={world.cards()} food={edit @food}/>
     }

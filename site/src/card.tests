@@ -220,19 +220,19 @@ test "a card shows its trip from the tap until eight seconds after the meal, in 
     with test_tabs {
   set_time_limit(480s)
   var visit = visit_at(20.0, frames_per_second: 10)
-  expect visit.tab.count(css(".tag")) == 1 and visit.tab.count(css(".trips li")) == 0
+  expect visit.tab.count(css(".tour-label")) == 1 and visit.tab.count(css(".trips li")) == 0
   visit.tap(vec2(0, 0))
   visit.choose(:copepod)
   expect visit.card(1) == ["1", "Krill", "0 squeezes", "Swimming to a mouth."]
-  expect visit.tab.count(css(".tag")) == 0
+  expect visit.tab.count(css(".tour-label")) == 0
 
   visit.skip(15.5)
   expect visit.card(1) == ["1", "Krill", "40 squeezes", "A swimming bell ate it."]
   expect visit.tally() == ["78", "16", "62"]
   visit.skip(7.9)
-  expect visit.tab.count(css(".tag")) == 0 and visit.tab.count(css(".trips li")) == 1
+  expect visit.tab.count(css(".tour-label")) == 0 and visit.tab.count(css(".trips li")) == 1
   visit.skip(0.1)
-  expect visit.tab.count(css(".tag")) == 1 and visit.tab.count(css(".trip-1")) == 0
+  expect visit.tab.count(css(".tour-label")) == 1 and visit.tab.count(css(".trip-1")) == 0
 }
 
 test "a card counts one squeeze, and then two squeezes" with test_tabs {

@@ -76,7 +76,7 @@ pub fn Colony.step(edit self, pinches: [Pinch], sea: Sea, seconds: F32) {
   for at, edit look in @looks { look.follow(@gut.chambers[at], seconds) }
   @swim(pinches, sea, seconds)
   @morsels.follow(@gut, @joints, seconds)
-  for edit tentacle in @tentacles { tentacle.trail(@joints[tentacle.mouth], sea, seconds) }
+  for edit tentacle in @tentacles { tentacle.drift(@joints[tentacle.mouth], sea, seconds) }
   for edit medusa in @medusae { medusa.swim(sea, seconds) }
   @medusae.retain(medusa => not medusa.is_gone())
 }
@@ -96,30 +96,30 @@ fn Colony.answer_pokes(edit self) -> Bool {
     @gut.chambers[at].parent == was.parent and @gut.chambers[at].is_pinched == was.is_pinched
   }
 
-  var fed = List<Size>()
+  var pushed_into = List<Size>()
   for at in replace(edit @pokes, []) {
     // A morsel that has moved is in a chamber that won't squeeze in this step.
     invariant @gut.morsels.size == old @gut.morsels.size and every index, was in old @gut.morsels {
       now = @gut.morsels[index]
       now == was
         or (now == Morsel { ..was, chamber: now.chamber }
-          and fed.has(now.chamber)
+          and pushed_into.has(now.chamber)
           and canal.are_neighbors(@gut.chambers, was.chamber, now.chamber)
           and not @gut.chambers[was.chamber].is_pinched
           and not @gut.chambers[now.chamber].is_pinched)
     }
 
     has_food = @gut.load(at) > 0
-    if fed.has(at) {
+    if pushed_into.has(at) {
       @pokes.push(at)
     } else if @waves.poke(edit @gut, at) is some(to) {
-      if has_food { fed.push(to) }
+      if has_food { pushed_into.push(to) }
     } else {
       @looks[at].flinch()
     }
   }
 
-  not fed.is_empty()
+  not pushed_into.is_empty()
 }
 
 fn Colony.beat(edit self) {

@@ -59,6 +59,6 @@ fn marks_of(world: World) -> Marks {
   world.plankton.mark(edit marks)
   trail.mark(edit marks, world)
   world.fingers.mark(edit marks, colony)
-  if world.tag() is some(tag) { tag.mark(edit marks) }
+  if world.shown_label() is some(label) { label.mark(edit marks) }
   marks
 }

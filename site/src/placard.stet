@@ -4,7 +4,7 @@ import widgets/shortcuts { KeyCaps }
 import ./card { Card }
 import ./gut { Flavor }
 import ./report { Report }
-import ./tour { Tag }
+import ./tour { Label }
 
 table name_of(flavor: Flavor) -> Str {
   :copepod => "Copepods"
@@ -27,7 +27,7 @@ pub view Placard(report: Report, cards: [Card], edit food: Flavor) {
   </header>
   <footer>
     <div>
-      <p role="status">{report.mood.words}</p>
+      <p role="status">{report.advice.words}</p>
       <p class="keys"><KeyCaps keys="f"/>" feeds, and "<KeyCaps keys="p"/>" pinches or lets go."</p>
     </div>
     if not cards.is_empty() {
@@ -88,21 +88,21 @@ view TripCard(card: Card) {
 }
 
 // `uv` runs from (0, 0) to (1, 1) across the window.
-pub view Label(tag: Tag, uv: Vec2) {
+pub view TourLabel(label: Label, uv: Vec2) {
   <p
-    class="tag"
+    class="tour-label"
     style.left="{F64(uv.x) * 100.0}%"
     style.top="{F64(uv.y) * 100.0}%"
-    style.opacity="{F64(tag.opacity)}"
+    style.opacity="{F64(label.opacity)}"
   >
-    <strong>{tag.stop.name}</strong>
-    <span>{tag.stop.job}</span>
+    <strong>{label.stop.name}</strong>
+    <span>{label.stop.job}</span>
   </p>
 }
 
-pub view TripNumber(number: Int, uv: Vec2) {
+pub view TripBadge(number: Int, uv: Vec2) {
   <b
-    class="worn trip-{number}"
+    class="trip-badge trip-{number}"
     aria-hidden="true"
     style.left="{F64(uv.x) * 100.0}%"
     style.top="{F64(uv.y) * 100.0}%"

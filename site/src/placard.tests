@@ -1,6 +1,6 @@
 import shading { vec2 }
 import test_tabs { BoundingBox, BrowserTab, css }
-import ./report { Mood, Report }
+import ./report { Advice, Report }
 import ./visit { Visit, visit_at }
 
 with test_tabs
@@ -58,7 +58,7 @@ test "a swipe that begins anywhere leaves the page still, and another visitor ca
     visit.press(visit.neck())
     tab.finger_move(glass, 10.0, 300.0, finger: 2)
     visit.next_frame()
-    expect tab.is_visible(Mood.pinched.words)
+    expect tab.is_visible(Advice.pinched.words)
     expect tab.bounding_box(css("h1")) == title
 
     visit.lift()
@@ -87,7 +87,7 @@ test "with three cards up, all the words and buttons are whole and apart" {
   for (width, height) in [(1280, 720), (390, 844), (844, 390), (320, 568), (1080, 1920)] {
     tab.resize(width, height)
     visit.skip(0.8)
-    expect tab.count(css(".trips li")) == 3 and tab.count(css(".tag")) == 0
+    expect tab.count(css(".trips li")) == 3 and tab.count(css(".tour-label")) == 0
     expect_whole_and_apart(tab, width, height)
   }
 }
@@ -121,10 +121,10 @@ test "the buttons stay put through a pinch, the hunger after it, and three cards
   var visit = visit_at(10.0, width, height)
   tab = visit.tab
   buttons = tab.bounding_boxes(css("button"))
-  for (seconds, mood) in [(40.0, Mood.pinched), (0.2, Mood.hungry)] {
+  for (seconds, advice) in [(40.0, Advice.pinched), (0.2, Advice.faded)] {
     visit.press_p()
     visit.skip(seconds)
-    expect tab.is_visible(mood.words) and tab.bounding_boxes(css("button")) == buttons
+    expect tab.is_visible(advice.words) and tab.bounding_boxes(css("button")) == buttons
   }
 
   for cards in 1..=3 {
@@ -142,19 +142,19 @@ fn windows() -> List<(Int, Int)> {
 }
 
 // Leaves the advice saying this, with no card up.
-fn bring_about(edit visit: Visit, mood: Mood) {
-  match mood {
-    :content => {}
+fn bring_about(edit visit: Visit, advice: Advice) {
+  match advice {
+    :ordinary => {}
     :pinched => visit.press_p()
-    :hungry => {
+    :faded => {
       visit.press_p()
       visit.skip(40.0)
       visit.press_p()
     }
-    :stuffed => {
+    :plenty => {
       visit.press(vec2(-25, 0))
       visit.press(vec2(6, 0), finger: 2)
-      visit.watch_until(colony => Report(colony).mood == :stuffed)
+      visit.watch_until(colony => Report(colony).advice == :plenty)
       for _ in 0..120 {
         if not visit.twin.cards().is_empty() { visit.skip(1.0) }
       }
@@ -167,13 +167,13 @@ fn bring_about(edit visit: Visit, mood: Mood) {
 test "in any window, the buttons have one place, whatever the advice says, with cards or none" {
   set_time_limit(960s)
   var places = Map<(Int, Int), List<BoundingBox>>()
-  for mood in Mood.all {
+  for advice in Advice.all {
     var visit = Visit()
     tab = visit.tab
-    bring_about(edit visit, mood)
+    bring_about(edit visit, advice)
     for cards in [0, 3] {
       for _ in 0..cards { visit.press_f() }
-      expect tab.is_visible(mood.words) and tab.count(css(".trips li")) == cards
+      expect tab.is_visible(advice.words) and tab.count(css(".trips li")) == cards
       for (width, height) in windows() {
         tab.resize(width, height)
         buttons = tab.bounding_boxes(css("button"))

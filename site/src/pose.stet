@@ -27,7 +27,7 @@ pub fn follow(edit joints: [Joint], stem: [Vec2], sea: Sea, seconds: F32) {
     joint.growth = min(joint.growth + seconds * 0.4, 1)
     match (plan[at].parent, plan[at].place) {
       (none, _) => joint.lead(stem)
-      (some(parent), :stem(rank)) => joint.trail(joints[parent], stem[rank])
+      (some(parent), :stem(rank)) => joint.lie_behind(joints[parent], stem[rank])
       (some(parent), :branch(role, side)) => {
         (length, angle) = spread_of(role)
         var turn = sin(sea.time * 0.9 - F32(at) * 0.21) * 0.09
@@ -49,7 +49,7 @@ fn Joint.lead(edit self, stem: [Vec2]) {
   (@at, @heading) = (stem[0], (stem[1] - stem[0]).normalize_or_zero())
 }
 
-fn Joint.trail(edit self, parent: Joint, point: Vec2) {
+fn Joint.lie_behind(edit self, parent: Joint, point: Vec2) {
   @heading = (point - parent.at).normalize() else parent.heading
   @at = parent.at.mix(point, @growth)
 }

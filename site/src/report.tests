@@ -4,20 +4,20 @@ import ./tank { brightness, is_dark, pixel, run, tank_at }
 import ./visit { Visit, visit_at, when_faded }
 import ./world { World }
 
-test "the mood follows a pinch, the hunger after it, and a feast" {
+test "the advice follows a pinch, the hunger after it, and a feast" {
   var world = World(1600, 1000)
   world.step()
-  expect Report(world.colony).mood == :content
+  expect Report(world.colony).advice == :ordinary
   world.toggle_neck_pinch()
   run(edit world, 40.0)
-  expect Report(world.colony).mood == :pinched
+  expect Report(world.colony).advice == :pinched
   world.toggle_neck_pinch()
   world.step()
-  expect Report(world.colony).mood == :hungry
+  expect Report(world.colony).advice == :faded
   world.press(1, vec2(0.3, 0.5), :krill)
   world.press(2, vec2(0.55, 0.5), :krill)
   run(edit world, 40.0)
-  expect Report(world.colony).mood == :stuffed
+  expect Report(world.colony).advice == :plenty
 }
 
 test "after a long pinch with a full gut, there isn't plenty for all until no bell is dark" {
@@ -30,16 +30,16 @@ test "after a long pinch with a full gut, there isn't plenty for all until no be
   world.lift(1)
   run(edit world, 1.0)
   expect brightness(world)[..10].all(is_dark)
-  expect Report(world.colony).mood.words == when_faded
+  expect Report(world.colony).advice.words == when_faded
 
-  var moods = [Mood.hungry].list()
+  var said = [Advice.faded].list()
   while brightness(world).any(is_dark) {
-    mood = Report(world.colony).mood
-    if moods.last() != mood { moods.push(mood) }
+    advice = Report(world.colony).advice
+    if said.last() != advice { said.push(advice) }
     world.step()
   }
 
-  expect moods == [:hungry, :content] and Report(world.colony).mood == :stuffed
+  expect said == [:faded, :ordinary] and Report(world.colony).advice == :plenty
 }
 
 test "the advice says that the bells have faded while they're black, though the gut is full"

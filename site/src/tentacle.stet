@@ -24,7 +24,7 @@ pub fn Tentacle.point_at(self, along: F32) -> Vec2 {
 }
 
 // Each point sinks and drifts, and is then pulled back to a link's length from the one before.
-pub fn Tentacle.trail(edit self, mouth: Joint, sea: Sea, seconds: F32) {
+pub fn Tentacle.drift(edit self, mouth: Joint, sea: Sea, seconds: F32) {
   @points[0] = mouth.lips()
   @link_length = mix(@link_length, @wanted_length(sea) / links, seconds * 0.7)
   for k in 1..=links {

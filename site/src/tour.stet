@@ -27,10 +27,10 @@ const stops: List<Stop> = [
 
 // The label is at `at`, and is about the body at `subject`. `nudge` is how far it has been moved
 // to keep it off the big bells.
-pub data Tag { stop: Stop, at: Vec2, subject: Vec2, opacity: F32, nudge: Vec2 = vec2(0, 0) }
+pub data Label { stop: Stop, at: Vec2, subject: Vec2, opacity: F32, nudge: Vec2 = vec2(0, 0) }
 
 // Returns none in the pause between two stops.
-pub fn tag_at(colony: Colony, seconds: F64) -> Tag? {
+pub fn label_at(colony: Colony, seconds: F64) -> Label? {
   number = (seconds / seconds_per_stop).floor().to_int_clamped(0, Int.max_value())
   age = F32(seconds - F64(number) * seconds_per_stop)
   if age > seconds_shown { return none }
@@ -43,19 +43,19 @@ pub fn tag_at(colony: Colony, seconds: F64) -> Tag? {
 
   // The colony circles the tank, so there's open water toward the middle.
   at = subject * (1 - 19 / max(subject.length(), 19))
-  Tag { stop, at, subject, opacity: smoothstep(0, 0.8, min(age, seconds_shown - age)) }
+  Label { stop, at, subject, opacity: smoothstep(0, 0.8, min(age, seconds_shown - age)) }
 }
 
 fn is_big_bell(at: Int) -> Bool { plan[at].place is :branch(_, :left | :right) }
 
 // The label for this step. It keeps the last step's nudge, so the big bells push it along smoothly.
 // It stays away if they leave it no room.
-pub fn next_tag(last: Tag?, colony: Colony, sea: Sea, seconds: F64) -> Tag? {
-  tag = try tag_at(colony, seconds)
+pub fn next_label(last: Label?, colony: Colony, sea: Sea, seconds: F64) -> Label? {
+  label = try label_at(colony, seconds)
   bells = colony.members(:bell).filter(is_big_bell).map(bell => colony.body_at(bell))
-  var at = tag.at + (last?.nudge else Vec2.zero())
-  if not is_clear(at, bells, sea) { at = try clear_place_near(at, bells, tag.subject, sea) }
-  Tag { ..tag, at, nudge: at - tag.at }
+  var at = label.at + (last?.nudge else Vec2.zero())
+  if not is_clear(at, bells, sea) { at = try clear_place_near(at, bells, label.subject, sea) }
+  Label { ..label, at, nudge: at - label.at }
 }
 
 // Looks in ever wider rings, for a place that's also off the label's subject.
@@ -80,7 +80,7 @@ fn gap(at: Vec2, point: Vec2) -> F32 {
   ((point - at).map(abs) - half_label).max(Vec2.zero()).length()
 }
 
-pub fn Tag.mark(self, edit marks: Marks) {
+pub fn Label.mark(self, edit marks: Marks) {
   start = @subject + (@at - @subject).normalize_or_zero() * 2.5
   marks.thread(start, @at, 0.06, rgb(0.5, 0.65, 0.8) * @opacity)
 }

@@ -14,27 +14,27 @@ test "each label points at a body of its own kind, with a pause after it" {
     ("Shield", Role.shield),
     ("Float", Role.float),
   ] {
-    tag = tag_at(colony, F64(number) * 14.0 + 4.0) else panic("there's no label")
-    expect tag.stop.name == name
-    expect colony.members(role).any(at => (colony.joints[at].at - tag.subject).length() < 3.1)
-    expect tag_at(colony, F64(number) * 14.0 + 10.0) is none
+    label = label_at(colony, F64(number) * 14.0 + 4.0) else panic("there's no label")
+    expect label.stop.name == name
+    expect colony.members(role).any(at => (colony.joints[at].at - label.subject).length() < 3.1)
+    expect label_at(colony, F64(number) * 14.0 + 10.0) is none
   }
 }
 
 test "a label names a mouth, and then a bell, and all the words fit on a phone" with test_tabs {
   set_time_limit(480s)
   var visit = Visit()
-  expect visit.tab.texts(css(".tag *")) == ["Mouth", "It eats for everyone."]
-  label = visit.tab.bounding_box(css(".tag"))
-  (x, y) = visit.on_screen(visit.twin.tag()?.at else panic("there's no label"))
-  expect (label.x + label.width / 2.0 - x).hypot(label.y + label.height / 2.0 - y) < 2.0
+  expect visit.tab.texts(css(".tour-label *")) == ["Mouth", "It eats for everyone."]
+  box = visit.tab.bounding_box(css(".tour-label"))
+  (x, y) = visit.on_screen(visit.twin.shown_label()?.at else panic("there's no label"))
+  expect (box.x + box.width / 2.0 - x).hypot(box.y + box.height / 2.0 - y) < 2.0
 
   visit.tab.resize(390, 800)
   visit.watch(15)
-  expect visit.tab.texts(css(".tag strong")) == ["Swimming bell"]
-  for part in ["h1", ".tally", ".tag", ".segmented"] {
-    box = visit.tab.bounding_box(css(part))
-    expect box.x >= 0.0 and box.x + box.width <= 390.0
+  expect visit.tab.texts(css(".tour-label strong")) == ["Swimming bell"]
+  for selector in ["h1", ".tally", ".tour-label", ".segmented"] {
+    part = visit.tab.bounding_box(css(selector))
+    expect part.x >= 0.0 and part.x + part.width <= 390.0
   }
 }
 
@@ -50,12 +50,12 @@ fn big_bell_points(world: World) -> List<Vec2> {
 test "on a phone, a minute after loading, the label is off the big bells" with test_tabs {
   set_time_limit(960s)
   visit = visit_at(60.2, width: 390, height: 844)
-  label = visit.tab.bounding_box(css(".tag"))
-  expect visit.tab.texts(css(".tag strong")) == ["Float"]
-  expect label.x >= 0.0 and label.x + label.width <= 390.0
+  box = visit.tab.bounding_box(css(".tour-label"))
+  expect visit.tab.texts(css(".tour-label strong")) == ["Float"]
+  expect box.x >= 0.0 and box.x + box.width <= 390.0
   for point in big_bell_points(visit.twin) {
     (x, y) = visit.on_screen(point)
-    expect not (label.x < x < label.x + label.width and label.y < y < label.y + label.height)
+    expect not (box.x < x < box.x + box.width and box.y < y < box.y + box.height)
   }
 }
 
@@ -69,8 +69,8 @@ test "the label stays off the big bells and in the window, and misses no stop, a
   for second in 1..=600 {
     run(edit world, 1.0)
     if second % 14 is not 1..=7 { continue }
-    tag = world.tag() else panic("there's no label")
-    expect big_bell_points(world).all(point => ((point - tag.at) / half).max_abs_component() > 1)
-    expect ((tag.at.map(abs) + half) / world.sea().size).max_abs_component() < 0.5
+    label = world.shown_label() else panic("there's no label")
+    expect big_bell_points(world).all(point => ((point - label.at) / half).max_abs_component() > 1)
+    expect ((label.at.map(abs) + half) / world.sea().size).max_abs_component() < 0.5
   }
 }

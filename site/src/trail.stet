@@ -12,7 +12,8 @@ const colors = [rgb(0.8, 1, 0.08), rgb(0.06, 1, 0.8), rgb(1, 1, 1)]
 // The room that a badge takes on a phone, where it's largest in the tank's units.
 const badge_width = 5.4
 
-// The badge is at `at`, and is tied to the morsel, body or medusa at `wearer`.
+// A badge shows a trip's number in the tank. It's at `at`, and is tied to the morsel, body or
+// medusa at `wearer`.
 pub data Badge { key number: Int, at: Vec2, wearer: Vec2 }
 
 pub fn badges(world: World) -> List<Badge> {

@@ -81,7 +81,7 @@ test "marked prey and a trail are drawn in the trip's color, and the morsel wear
   visit.watch(1)
   food = trip_of(visit.twin, 1).food
   prey = visit.twin.plankton.prey.first_where(prey => food.has(prey.id)) else panic("they're gone")
-  expect is_ringed(visit, prey.at, 1.7) and visit.tab.count(css(".worn")) == 0
+  expect is_ringed(visit, prey.at, 1.7) and visit.tab.count(css(".trip-badge")) == 0
 
   visit.watch(6)
   passed = trip_of(visit.twin, 1).trail[5]
@@ -90,11 +90,11 @@ test "marked prey and a trail are drawn in the trip's color, and the morsel wear
   morsel = morsel_of(visit.twin, 1)
   badge = badges(visit.twin)[0]
   expect (badge.wearer - visit.place_of(morsel.chamber)).length() < 4
-  (box, (x, y)) = (visit.tab.bounding_box(css(".worn", text: "1")), visit.on_screen(badge.at))
+  (box, (x, y)) = (visit.tab.bounding_box(css(".trip-badge", text: "1")), visit.on_screen(badge.at))
   expect box.height > 24.0
     and (box.x + box.width / 2.0 - x).hypot(box.y + box.height / 2.0 - y) < 2.0
 
   visit.watch(17)
   expect not is_ringed(visit, visit.place_of(passed), 1.6)
-  expect visit.tab.count(css(".worn")) == 0
+  expect visit.tab.count(css(".trip-badge")) == 0
 }

@@ -7,7 +7,7 @@ import ./fingers { Fingers }
 import ./gut { Flavor }
 import ./plankton { Plankton }
 import ./sea { Sea }
-import ./tour { Tag }
+import ./tour { Label }
 import ./trip { Handful }
 import ./trips { Trips }
 import ./waves { has_lost_nothing, has_moved_fairly }
@@ -34,7 +34,7 @@ pub type World {
   seconds: F64 = 0.0,
   idle_steps: Size = 0,
   next_mouth: Size = 0,
-  label: Tag? = none,
+  label: Label? = none,
 }
   // No touch or key reaches the gut except by way of a step.
   claim every pub method except [step] { identical(@colony.gut, old @colony.gut) }
@@ -93,7 +93,7 @@ pub fn World.resize(edit self, width: Int, height: Int) {
 pub fn World.sea(self) -> Sea { Sea(@width, @height, @seconds) }
 
 // The label stays away while any card is up.
-pub fn World.tag(self) -> Tag? {
+pub fn World.shown_label(self) -> Label? {
   if @trips.slots.any(slot => slot is not none) { none } else { @label }
 }
 
@@ -131,18 +131,18 @@ pub fn World.step(edit self) {
 
   @fingers.step(edit @plankton, seconds)
   @plankton.step(edit @colony, sea, seconds)
-  spec fed = @colony.gut
+  spec after_swallows = @colony.gut
   @colony.step(@fingers.pinches(), sea, seconds)
   @trips.follow(@plankton, @colony.gut)
 
   // A morsel that's just been eaten was in the gut once the mouths had swallowed.
   prove every at, was in old @trips.slots {
     if was?.stage is not some(:eaten(_)) and @trips.slots[at]?.stage is some(:eaten(meal)) {
-      fed.morsels.has(meal)
+      after_swallows.morsels.has(meal)
     }
   }
 
-  @label = tour.next_tag(@label, @colony, sea, @seconds - head_start_seconds)
+  @label = tour.next_label(@label, @colony, sea, @seconds - head_start_seconds)
 }
 
 // `uv` runs from (0, 0) to (1, 1) across the window.
