@@ -1,16 +1,17 @@
-// The page. It passes touches to the world, steps it 60 times a second, and draws each frame.
+// The page. It passes touches to the world, steps it at a steady pace, and draws each frame.
 import browser
 import gpu
 import graphics
 import shading { Vec2, vec2 }
 import widgets/shortcuts { Command, Listener }
 import ./gut { Flavor }
+import ./pace { step_seconds }
 import ./picture
 import ./placard { Placard, TourLabel, TripBadge }
 import ./report { Report }
 import ./sea
 import ./trail
-import ./world { World, step_seconds }
+import ./world { World }
 
 // A hidden tab gets no frames, and the world doesn't try to catch up on more than this.
 const longest_frame_seconds = 0.25

@@ -4,13 +4,12 @@ import ./colony { Colony, Pinch }
 import ./gut { Flavor }
 import ./look { color_of }
 import ./marks { Marks }
+import ./pace { steps_per_second }
 import ./plankton { Plankton, Source }
 
 const food_per_tap = 6
 const food_per_second = 7
-
-// A third of a second.
-const longest_poke_steps = 20
+const longest_poke_steps = steps_per_second / 3
 
 pub type Gesture = pinch(chamber: Size) | sprinkle(flavor: Flavor, source: Source)
 

@@ -1,11 +1,15 @@
 // The trips that are on the screen, and the numbers that they go by.
 import ./gut { Gut }
+import ./pace { steps_per_second }
 import ./plankton { Plankton }
 import ./trip { Handful, Trip }
 
 const most_trips = 3
-const steps_kept_after_end = 3 * 60
-const steps_shown_after_end = 8 * 60
+
+// Both count from a trip's end. After the first a new trip may take its number, and after the
+// second it goes by itself.
+const steps_until_replaceable = 3 * steps_per_second
+const steps_until_removed = 8 * steps_per_second
 
 // Trip 1 is in the first slot, and so on. A slot is empty while its number is free.
 pub type Trips { pub readonly slots: List<Trip?> = List.filled(most_trips, none) }
@@ -85,13 +89,13 @@ fn Trips.slot_to_take(self) -> Size? {
   var earliest: Size? = none, longest = -1
   for at, slot in @slots {
     invariant if earliest is some(best) {
-      best < at and @slots[best]?.steps_since_end == longest and longest >= steps_kept_after_end
+      best < at and @slots[best]?.steps_since_end == longest and longest >= steps_until_replaceable
     } else {
       longest == -1
     }
 
     trip = slot else return at
-    has_been_read = trip.has_ended() and trip.steps_since_end >= steps_kept_after_end
+    has_been_read = trip.has_ended() and trip.steps_since_end >= steps_until_replaceable
     if has_been_read and trip.steps_since_end > longest {
       (earliest, longest) = (at, trip.steps_since_end)
     }
@@ -117,6 +121,6 @@ pub fn Trips.follow(edit self, plankton: Plankton, gut: Gut) {
     }
 
     if edit slot is some(trip) { trip.follow(plankton, gut) }
-    if slot?.steps_since_end == steps_shown_after_end { slot = none }
+    if slot?.steps_since_end == steps_until_removed { slot = none }
   }
 }

@@ -5,6 +5,7 @@ import ./card { Card }
 import ./colony { Colony }
 import ./fingers { Fingers }
 import ./gut { Flavor }
+import ./pace { step_seconds, steps_per_second }
 import ./plankton { Plankton }
 import ./sea { Sea }
 import ./tour { Label }
@@ -12,13 +13,11 @@ import ./trip { Handful }
 import ./trips { Trips }
 import ./waves { has_lost_nothing, has_moved_fairly }
 
-pub const step_seconds = 1.0 / 60.0
-
 // The colony lives this long before it's first seen, so that a meal is already on its way.
 const head_start_seconds = 10.0
 
 // With nobody at the glass, a shoal comes by this often.
-const steps_between_shoals = 40 * 60
+const steps_between_shoals = 40 * steps_per_second
 
 // The keyboard acts as two more fingers, whose ids no browser gives to a pointer.
 const feeding_key = -2
