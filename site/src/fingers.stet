@@ -5,7 +5,8 @@ import ./gut { Flavor }
 import ./look { color_of }
 import ./marks { Marks }
 import ./pace { steps_per_second }
-import ./plankton { Plankton, Source }
+import ./plankton { Plankton }
+import ./prey { Source }
 
 const food_per_tap = 6
 const food_per_second = 7

@@ -56,7 +56,7 @@ fn marks_of(world: World) -> Marks {
   for morsel in colony.seen_morsels(sea) { marks.spark(morsel.at, 0.44, morsel.color * 12) }
   for medusa in colony.medusae { medusa.mark(edit marks) }
   signs.mark(edit marks, colony)
-  world.plankton.mark(edit marks)
+  for prey in world.plankton.prey { prey.mark(edit marks) }
   trail.mark(edit marks, world)
   world.fingers.mark(edit marks, colony)
   if world.shown_label() is some(label) { label.mark(edit marks) }

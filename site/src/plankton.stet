@@ -1,13 +1,11 @@
-// Food that hasn't been swallowed yet. It swims toward the nearest tentacle, sticks to it, and is
-// reeled in to the mouth.
+// All the food that's in the water, from when it's released until a mouth swallows it.
 import math { tau }
 import random { Rng }
-import shading { Vec2, direction, floor, sin, smoothstep, vec2 }
+import shading { Vec2, direction, floor, vec2 }
 import ./anatomy { first_groups }
 import ./colony { Colony }
 import ./gut { Flavor, Gut, Morsel }
-import ./look { color_of }
-import ./marks { Marks }
+import ./prey { Prey, Source }
 import ./sea { Sea }
 import ./tentacle { Tentacle }
 
@@ -15,32 +13,14 @@ const most_prey = 200
 const small_share = 6
 const patch_width = 12
 const shoal_size = 24
-const life_seconds = 40
-const sticking_distance = 2
-const links_reeled_per_second = 8
+
+// A mouth gapes for prey that's within this many links of its lips.
+const tempting_links = 6
 
 // How far food may be from a mouth and still be near it, in the water and in the gut. Chambers are
 // numbered along the stem, with each branch after the chamber that it leaves.
 const near_distance = 15
 const near_chambers = 8
-
-// `along` counts a tentacle's links from the lips.
-data Hook { tentacle: Size, along: F32 }
-
-// A touch goes by the id of its first prey, since a browser gives a finger's id to later touches.
-pub type Source = wild | touch(first_prey: Size)
-
-// Prey are numbered in the order that they were released.
-pub type Prey {
-  pub readonly id: Size,
-  pub readonly at: Vec2,
-  pub readonly flavor: Flavor,
-  source: Source,
-  velocity: Vec2,
-  phase: F32,
-  age: F32 = 0,
-  hook: Hook? = none,
-}
 
 // The prey with this id went down a mouth, and became this morsel.
 pub data Swallow { prey: Size, morsel: Morsel }
@@ -82,9 +62,7 @@ pub fn Plankton.release(edit self, at: Vec2, flavor: Flavor, source: Source) {
   claim @prey.last() is some(new) and new.id == old @released and new.source == source
 
   if @prey.size == most_prey { @make_room() }
-  velocity = direction(@chance() * tau) * (3 + @chance() * 7)
-  phase = @chance() * tau
-  @prey.push(Prey { id: @released, at, flavor, source, velocity, phase })
+  @prey.push(Prey(@released, at, flavor, source, edit @rng))
   @released += 1
 }
 
@@ -95,8 +73,8 @@ fn Plankton.make_room(edit self) {
 
   spared = @spared_touches()
   var counts = Map<(Int, Int), Int>()
-  for prey in @prey { counts.get_or_insert(prey.patch(), 0) += 1 }
-  @prey.sort_by(prey => (prey.age > 0, counts[prey.patch()], -prey.age))
+  for prey in @prey { counts.get_or_insert(patch_of(prey), 0) += 1 }
+  @prey.sort_by(prey => (prey.age > 0, counts[patch_of(prey)], -prey.age))
   at = @prey.find_last_where(prey => not spared.has(prey.source))
     else panic("a touch is spared only if another isn't")
   _ = @prey.remove(at)
@@ -119,8 +97,8 @@ fn Plankton.spared_touches(self) -> List<Source> {
   shares.keys().filter(source => source != :wild and shares[source] <= small_share)
 }
 
-fn Prey.patch(self) -> (Int, Int) {
-  corner = (@at / patch_width).map(floor)
+fn patch_of(prey: Prey) -> (Int, Int) {
+  corner = (prey.at / patch_width).map(floor)
   (corner.x.to_int_clamped(-999, 999), corner.y.to_int_clamped(-999, 999))
 }
 
@@ -149,13 +127,9 @@ pub fn Plankton.step(edit self, edit colony: Colony, sea: Sea, seconds: F32) {
 
   cut_off = @cut_off(colony)
   @answer_lures(colony, cut_off, seconds)
-  for edit prey in @prey {
-    prey.age += seconds
-    if prey.hook is none { prey.swim(colony.tentacles, cut_off, sea, seconds) }
-  }
-
+  for edit prey in @prey { prey.step(colony.tentacles, cut_off, sea, seconds) }
   @reel_in(edit colony, seconds)
-  @prey.retain(prey => prey.age < life_seconds)
+  @prey.retain(prey => not prey.is_gone())
 }
 
 // The tentacles that a pinch parts from the mouth that was last fed. Wild food shuns them, or the
@@ -190,33 +164,6 @@ fn Plankton.food_near(self, tentacle: Tentacle, colony: Colony) -> Int {
     + colony.gut.morsels.count(morsel => (morsel.chamber - tentacle.mouth).abs() < near_chambers)
 }
 
-fn Prey.swim(edit self, tentacles: [Tentacle], cut_off: [Int], sea: Sea, seconds: F32) {
-  nearest = @nearest_hook(tentacles, cut_off)
-  toward = tentacles[nearest.tentacle].point_at(nearest.along) - @at
-  dart = 4 + smoothstep(0.3, 1, sin(@age * 5 + @phase)) * 9
-  heading = toward.normalize_or_zero().rotate(direction(sin(@age * 1.3 + @phase * 3) * 0.9))
-  @velocity = @velocity.mix(heading * dart + sea.current(@at), seconds * 1.8)
-  @at += @velocity * seconds
-
-  // Food has a moment to scatter, even if it's dropped right on a tentacle.
-  if toward.length() < sticking_distance and @age > 0.4 { @hook = nearest }
-}
-
-fn Prey.nearest_hook(self, tentacles: [Tentacle], cut_off: [Int]) -> Hook {
-  var nearest = Hook { tentacle: 0, along: 0 }, least: F32 = 1e30
-  for number, tentacle in tentacles {
-    if @source == :wild and cut_off.has(number) { continue }
-    for link, point in tentacle.points {
-      distance = (point - @at).length_squared()
-      if distance < least {
-        (nearest, least) = (Hook { tentacle: number, along: F32(link) }, distance)
-      }
-    }
-  }
-
-  nearest
-}
-
 // The prey on each tentacle queue up a link apart, and the first is offered to the mouth.
 fn Plankton.reel_in(edit self, edit colony: Colony, seconds: F32) {
   claim @has_noted_swallows(old colony.gut, colony.gut)
@@ -225,38 +172,21 @@ fn Plankton.reel_in(edit self, edit colony: Colony, seconds: F32) {
   var queued = List.filled(colony.tentacles.size, 0)
   var uneaten = @prey.filter(prey => prey.hook is none)
   for prey in @prey.sorted_by(prey => prey.hook?.along else 0) {
-    hook = prey.hook else continue
-    stop = min(F32(queued[hook.tentacle]), hook.along)
-    along = max(hook.along - links_reeled_per_second * seconds, stop)
+    was = prey.hook else continue
+    hook = was.reeled_in(queued[was.tentacle], seconds)
     queued[hook.tentacle] += 1
 
     mouth = colony.tentacles[hook.tentacle].mouth
-    if along < 6 { colony.tempt(mouth) }
-    if along == 0 and colony.swallow(mouth, prey.flavor) {
+    if hook.along < tempting_links { colony.tempt(mouth) }
+    if hook.along == 0 and colony.swallow(mouth, prey.flavor) {
       morsel = colony.gut.morsels.last() else panic("it has just been swallowed")
       @swallows.push(Swallow { prey: prey.id, morsel })
       if prey.source != :wild { @last_fed = hook.tentacle }
       continue
     }
 
-    at = prey.at.mix(colony.tentacles[hook.tentacle].point_at(along), seconds * 14)
-    uneaten.push(Prey { ..prey, at, hook: Hook { ..hook, along } })
+    uneaten.push(prey.dragged_by(hook, colony.tentacles, seconds))
   }
 
   @prey = uneaten
-}
-
-// Each has a glowing body, a tail and two feelers that row.
-pub fn Plankton.mark(self, edit marks: Marks) {
-  for prey in @prey {
-    presence = smoothstep(-0.1, 0.3, prey.age) * smoothstep(0, 3, life_seconds - prey.age)
-    color = color_of(prey.flavor) * presence
-    heading = prey.velocity.normalize_or_zero()
-    row = 1.5 + sin(prey.age * 10 + prey.phase) * 0.5
-    head = prey.at + heading * 0.3
-    marks.spark(prey.at, 0.42, color * 4)
-    marks.thread(prey.at, prey.at - heading * 1.3, 0.1, color * 0.8)
-    marks.thread(head, head + heading.rotate(direction(row)) * 1.1, 0.05, color * 0.7)
-    marks.thread(head, head + heading.rotate(direction(-row)) * 1.1, 0.05, color * 0.7)
-  }
 }
