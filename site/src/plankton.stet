@@ -1,17 +1,15 @@
 // All the food that's in the water, from when it's released until a mouth swallows it.
 import math { tau }
 import random { Rng }
-import shading { Vec2, direction, floor, vec2 }
+import shading { Vec2, direction, vec2 }
 import ./anatomy { first_groups }
 import ./colony { Colony }
+import ./crowding { has_spared, make_room, most_prey }
 import ./gut { Flavor, Gut, Morsel }
 import ./prey { Prey, Source }
 import ./sea { Sea }
 import ./tentacle { Tentacle }
 
-const most_prey = 200
-const small_share = 6
-const patch_width = 12
 const shoal_size = 24
 
 // A mouth gapes for prey that's within this many links of its lips.
@@ -38,68 +36,13 @@ pub type Plankton {
 
 pub fn Plankton.new() -> Plankton { Plankton {} }
 
-spec fn Plankton.share_of(self, source: Source) -> Int {
-  @prey.count(prey => prey.source == source)
-}
-
-// A touch with six or fewer in the water never loses one while another touch has more than six.
-spec fn Plankton.must_spare(self, source: Source) -> Bool {
-  source != :wild
-    and @share_of(source) <= 6
-    and any other in @prey { other.source != :wild and @share_of(other.source) > 6 }
-}
-
-spec fn Plankton.has_spared(self, before: Plankton) -> Bool {
-  every was in before.prey {
-    if before.must_spare(was.source) {
-      any prey in @prey { prey.id == was.id }
-    }
-  }
-}
-
 pub fn Plankton.release(edit self, at: Vec2, flavor: Flavor, source: Source) {
-  claim @has_spared(old self)
+  claim has_spared(old @prey, @prey)
   claim @prey.last() is some(new) and new.id == old @released and new.source == source
 
-  if @prey.size == most_prey { @make_room() }
+  if @prey.size == most_prey { make_room(edit @prey) }
   @prey.push(Prey(@released, at, flavor, source, edit @rng))
   @released += 1
-}
-
-// The thickest patch gives up a prey, from those that aren't spared. That's the youngest that has
-// been seen, since the older ones are nearer to being eaten.
-fn Plankton.make_room(edit self) {
-  claim @has_spared(old self)
-
-  spared = @spared_touches()
-  var counts = Map<(Int, Int), Int>()
-  for prey in @prey { counts.get_or_insert(patch_of(prey), 0) += 1 }
-  @prey.sort_by(prey => (prey.age > 0, counts[patch_of(prey)], -prey.age))
-  at = @prey.find_last_where(prey => not spared.has(prey.source))
-    else panic("a touch is spared only if another isn't")
-  _ = @prey.remove(at)
-}
-
-// The touches that have little in the water, so long as another has more.
-fn Plankton.spared_touches(self) -> List<Source> {
-  claim every prey in @prey { result.has(prey.source) == @must_spare(prey.source) }
-
-  var shares = Map<Source, Int>()
-  for at, prey in @prey {
-    invariant every source: Source {
-      (shares.get(source) else 0) == @prey[..at].count(done => done.source == source)
-    }
-
-    shares.get_or_insert(prey.source, 0) += 1
-  }
-
-  if @prey.all(prey => prey.source == :wild or shares[prey.source] <= small_share) { return [] }
-  shares.keys().filter(source => source != :wild and shares[source] <= small_share)
-}
-
-fn patch_of(prey: Prey) -> (Int, Int) {
-  corner = (prey.at / patch_width).map(floor)
-  (corner.x.to_int_clamped(-999, 999), corner.y.to_int_clamped(-999, 999))
 }
 
 // A shoal swims in from just beyond the left or the right of the window.
