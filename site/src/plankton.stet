@@ -10,15 +10,10 @@ import ./prey { Prey, Source }
 import ./sea { Sea }
 import ./tentacle { Tentacle }
 
-const shoal_size = 24
+part wild_food
 
 // A mouth gapes for prey that's within this many links of its lips.
 const tempting_links = 6
-
-// How far food may be from a mouth and still be near it, in the water and in the gut. Chambers are
-// numbered along the stem, with each branch after the chamber that it leaves.
-const near_distance = 15
-const near_chambers = 8
 
 // The prey with this id went down a mouth, and became this morsel.
 pub data Swallow { prey: Size, morsel: Morsel }
@@ -45,18 +40,6 @@ pub fn Plankton.release(edit self, at: Vec2, flavor: Flavor, source: Source) {
   @released += 1
 }
 
-// A shoal swims in from just beyond the left or the right of the window.
-pub fn Plankton.send_shoal(edit self, sea: Sea) {
-  flavor: Flavor = if @chance() < 0.5 { :krill } else { :firefly }
-  side: F32 = if @chance() < 0.5 { -1 } else { 1 }
-  for _ in 0..shoal_size {
-    at = vec2(side * (sea.size.x * 0.5 + 2 + @chance() * 30), (@chance() - 0.5) * sea.size.y)
-    @release(at, flavor, :wild)
-  }
-}
-
-fn Plankton.chance(edit self) -> F32 { F32(@rng.float()) }
-
 // `swallows` has just the morsels that the gut has gained.
 pub spec fn Plankton.has_noted_swallows(self, before: Gut, after: Gut) -> Bool {
   after.swallowed == before.swallowed + @swallows.size
@@ -73,38 +56,6 @@ pub fn Plankton.step(edit self, edit colony: Colony, sea: Sea, seconds: F32) {
   for edit prey in @prey { prey.step(colony.tentacles, cut_off, sea, seconds) }
   @reel_in(edit colony, seconds)
   @prey.retain(prey => not prey.is_gone())
-}
-
-// The tentacles that a pinch parts from the mouth that was last fed. Wild food shuns them, or the
-// bells beyond the pinch would never fade.
-fn Plankton.cut_off(self, colony: Colony) -> List<Int> {
-  mouths = colony.tentacles.map(tentacle => tentacle.mouth)
-  fed = mouths[@last_fed]
-  List
-    .filled_by(mouths.size, number => number)
-    .filter(number => colony.gut.is_pinched_between(mouths[number], fed))
-}
-
-// The lures bring wild copepods, so the colony gets by when there are no visitors. They stay away
-// from a mouth that has enough food near it, which is more if it hears a stronger call.
-fn Plankton.answer_lures(edit self, colony: Colony, cut_off: [Int], seconds: F32) {
-  // The other mouths make up for those that are cut off, since one may be left with ten bells.
-  burden = F32(colony.tentacles.size) / F32(colony.tentacles.size - cut_off.size)
-  for number, tentacle in colony.tentacles {
-    if cut_off.has(number) { continue }
-    enough = (colony.looks[tentacle.mouth].signal - 0.3) * 11 * burden
-    if @chance() < seconds and F32(@food_near(tentacle, colony)) < enough {
-      @release(tentacle.point_at(12) + direction(@chance() * tau) * 15, :copepod, :wild)
-    }
-  }
-}
-
-// Food that's farther off doesn't count, since a glut at the tail of a full-grown colony can't
-// reach the big bells before they starve.
-fn Plankton.food_near(self, tentacle: Tentacle, colony: Colony) -> Int {
-  middle = tentacle.point_at(6)
-  @prey.count(prey => (prey.at - middle).length() < near_distance)
-    + colony.gut.morsels.count(morsel => (morsel.chamber - tentacle.mouth).abs() < near_chambers)
 }
 
 // The prey on each tentacle queue up a link apart, and the first is offered to the mouth.

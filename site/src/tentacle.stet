@@ -5,6 +5,7 @@ import ./pose { Joint }
 import ./sea { Sea }
 
 const links = 22
+const bait_link = 6
 
 // `mouth` is a chamber's number, and the first point is at its lips.
 pub type Tentacle {
@@ -22,6 +23,10 @@ pub fn Tentacle.point_at(self, along: F32) -> Vec2 {
   link = along.floor().to_int_clamped(0, links - 1)
   @points[link].mix(@points[link + 1], along - F32(link))
 }
+
+// A place a little way down from the lips. F drops its food here, and the food that's near here
+// counts as this mouth's.
+pub fn Tentacle.bait(self) -> Vec2 { @point_at(bait_link) }
 
 // Each point sinks and drifts, and is then pulled back to a link's length from the one before.
 pub fn Tentacle.drift(edit self, mouth: Joint, sea: Sea, seconds: F32) {

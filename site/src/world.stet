@@ -208,7 +208,7 @@ pub fn World.feed_next_mouth(edit self, flavor: Flavor) {
 
   @idle_steps = 0
   @next_mouth = (@next_mouth + 1) % @colony.tentacles.size
-  @sprinkle(feeding_key, @colony.tentacles[@next_mouth].point_at(6), flavor)
+  @sprinkle(feeding_key, @colony.tentacles[@next_mouth].bait(), flavor)
   @fingers.lift(feeding_key)
 }
 
