@@ -218,7 +218,7 @@ It's all in site/src.
 | Part | Files |
 |-|-|
 | The rules, in whole numbers | body, canal, gut, waves, wave_terms, anatomy |
-| Motion | world, pace, colony, stem, pose, look, morsels, tentacle, plankton, prey, crowding, wild_food, medusa, fingers |
+| Motion | world, pace, colony, stem, pose, look, morsels, tentacle, plankton, prey, handful, crowding, wild_food, medusa, fingers |
 | Following a morsel | trip, trips, card |
 | Drawing | picture, sea, tube, bodies, figure, signs, trail, marks, glow, shapes |
 | The page | app, placard, report, tour |

@@ -1,10 +1,13 @@
 // Who gives way to new food when the water is full.
 import shading { floor }
-import ./prey { Prey, Source }
+import ./handful { Source, handful_size }
+import ./prey { Prey }
 
 pub const most_prey = 200
-const small_share = 6
 const patch_width = 12
+
+// It's just what a tap drops, so that a crowd's held fingers can't push out any of one.
+const small_share = handful_size
 
 spec fn share_of(water: [Prey], source: Source) -> Int {
   water.count(prey => prey.source == source)
@@ -56,10 +59,12 @@ fn spared_touches(water: [Prey]) -> List<Source> {
       (shares.get(source) else 0) == water[..at].count(done => done.source == source)
     }
 
+    invariant every source, _ in shares { water.any(other => other.source == source) }
+
     shares.get_or_insert(prey.source, 0) += 1
   }
 
-  if water.all(prey => prey.source == :wild or shares[prey.source] <= small_share) { return [] }
+  if shares.all((source, share) => source == :wild or share <= small_share) { return [] }
   shares.keys().filter(source => source != :wild and shares[source] <= small_share)
 }
 

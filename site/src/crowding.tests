@@ -4,6 +4,7 @@ import shading { Vec2, direction, vec2 }
 import test_tabs { css }
 import ./colony { Colony }
 import ./gut { Morsel }
+import ./handful { touch_at }
 import ./plankton { Plankton }
 import ./sea { Sea }
 import ./tank { anywhere, pixel, run, tally, tank_at, tap }
@@ -13,9 +14,9 @@ import ./world { World, in_clear_water }
 test "in crowded water, new food takes the place of older food" {
   sea = Sea(160, 100, 0.0)
   var colony = Colony(sea), plankton = Plankton()
-  for _ in 0..300 { plankton.release(vec2(-70, 44), :krill, :touch(0)) }
+  for _ in 0..300 { plankton.release(vec2(-70, 44), :krill, touch_at(0)) }
   plankton.step(edit colony, sea, 1.0 / 60.0)
-  for _ in 0..5 { plankton.release(vec2(-70, 44), :firefly, :touch(300)) }
+  for _ in 0..5 { plankton.release(vec2(-70, 44), :firefly, touch_at(300)) }
   expect plankton.prey.size == 200
   expect plankton.prey.count(prey => prey.flavor == :firefly) == 5
 }
@@ -33,14 +34,14 @@ fn loser_among(patches: [(Source, Int)]) -> Source {
   }
 
   before = copy plankton.prey
-  plankton.release(vec2(0, 50), :firefly, :touch(200))
+  plankton.release(vec2(0, 50), :firefly, touch_at(200))
   lost = before.filter(was => not plankton.prey.any(prey => prey.id == was.id))
   expect lost.size == 1 and plankton.prey.size == 200
   lost[0].source
 }
 
 test "the thickest patch gives way, but not a touch of six while another has seven" {
-  (tap, other, third) = (Source.touch(0), Source.touch(6), Source.touch(20))
+  (tap, other, third) = (touch_at(0), touch_at(6), touch_at(20))
   expect loser_among([(tap, 6), (other, 4), (other, 3)]) == other
   expect loser_among([(tap, 6), (other, 3), (other, 3)]) == tap
   expect loser_among([(tap, 6), (tap, 1), (other, 5), (other, 5)]) == tap

@@ -1,29 +1,28 @@
 // The fingers on the glass. One that lands on the stem pinches it, and any other sprinkles food.
 import shading { Vec2, mix, rgb, smoothstep }
 import ./colony { Colony, Pinch }
-import ./gut { Flavor }
+import ./handful { Handful }
 import ./look { color_of }
 import ./marks { Marks }
 import ./pace { steps_per_second }
 import ./plankton { Plankton }
-import ./prey { Source }
 
-const food_per_tap = 6
 const food_per_second = 7
 const longest_poke_steps = steps_per_second / 3
 
-pub type Gesture = pinch(chamber: Size) | sprinkle(flavor: Flavor, source: Source)
+pub type Gesture = pinch(chamber: Size) | sprinkle(food: Handful)
 
 // `owed` is the food that's due to fall from the finger, which may be a fraction.
 data Finger { at: Vec2, doing: Gesture, steps_down: Size = 0, owed: F32 = 0 }
 
 // `down` is keyed by the browser's id for each pointer, and is in the order that they landed.
 pub type Fingers { down: Map<Int, Finger> = Map() }
-  // A finger goes on with what it began, wherever it moves and however long it stays.
+  // A finger keeps its turn, and goes on with what it began, wherever it moves and however long it
+  // stays.
   claim every method except [pinch, sprinkle, land, lift] {
-    every id: Int { @gesture_of(id) == (old self).gesture_of(id) }
+    @in_order() == (old self).in_order()
+      and every id: Int { @gesture_of(id) == (old self).gesture_of(id) }
   }
-  claim every method except [pinch, sprinkle, land, lift] { @in_order() == (old self).in_order() }
 
 pub fn Fingers.new() -> Fingers { Fingers {} }
 
@@ -52,14 +51,12 @@ pub fn Fingers.pinch(edit self, id: Int, at: Vec2, chamber: Size) {
   @land(id, Finger { at, doing: :pinch(chamber) })
 }
 
-// The first food falls at once, since a quick tap may be over before the next step.
-pub fn Fingers.sprinkle(edit self, id: Int, at: Vec2, flavor: Flavor, edit plankton: Plankton) {
-  claim @gesture_of(id) == :sprinkle(flavor, :touch(old plankton.released))
+// The finger has just dropped `food`, and drops more of the same for as long as it stays.
+pub fn Fingers.sprinkle(edit self, id: Int, at: Vec2, food: Handful) {
+  claim @gesture_of(id) == :sprinkle(food)
   claim @keep_others(old self, id) and @in_order().last() == id
 
-  source = Source.touch(plankton.released)
-  @land(id, Finger { at, doing: :sprinkle(flavor, source) })
-  for _ in 0..food_per_tap { plankton.release(at, flavor, source) }
+  @land(id, Finger { at, doing: :sprinkle(food) })
 }
 
 // A browser may never tell of a lift, and then the same id lands again, as the latest finger.
@@ -113,11 +110,11 @@ pub fn Fingers.step(edit self, edit plankton: Plankton, seconds: F32) {
 
   for _, edit finger in @down {
     finger.steps_down += 1
-    :sprinkle(flavor, source) = finger.doing else continue
+    :sprinkle(food) = finger.doing else continue
     finger.owed += food_per_second * seconds
     if finger.owed >= 1 {
       finger.owed -= 1
-      plankton.release(finger.at, flavor, source)
+      plankton.release(finger.at, food.flavor, :touch(food))
     }
   }
 }
@@ -128,7 +125,7 @@ pub fn Fingers.mark(self, edit marks: Marks, colony: Colony) {
     settled = smoothstep(0, 12, F32(finger.steps_down))
     match finger.doing {
       :pinch(chamber) => marks.ring(colony.joints[chamber].at, mix(7, 4, settled), rgb(1.2, 1.6, 2))
-      :sprinkle(flavor, _) => marks.ring(finger.at, mix(1, 3, settled), color_of(flavor) * 0.7)
+      :sprinkle(food) => marks.ring(finger.at, mix(1, 3, settled), color_of(food.flavor) * 0.7)
     }
   }
 }

@@ -6,7 +6,8 @@ import ./anatomy { first_groups }
 import ./colony { Colony }
 import ./crowding { has_spared, make_room, most_prey }
 import ./gut { Flavor, Gut, Morsel }
-import ./prey { Prey, Source }
+import ./handful { Handful, Source, handful_size }
+import ./prey { Prey }
 import ./sea { Sea }
 import ./tentacle { Tentacle }
 
@@ -40,6 +41,14 @@ pub fn Plankton.release(edit self, at: Vec2, flavor: Flavor, source: Source) {
   @released += 1
 }
 
+pub fn Plankton.drop_handful(edit self, at: Vec2, flavor: Flavor) -> Handful {
+  claim result == Handful { flavor, first: old @released, end: @released }
+
+  food = Handful { flavor, first: @released, end: @released + handful_size }
+  for _ in 0..handful_size { @release(at, flavor, :touch(food)) }
+  food
+}
+
 // `swallows` has just the morsels that the gut has gained.
 pub spec fn Plankton.has_noted_swallows(self, before: Gut, after: Gut) -> Bool {
   after.swallowed == before.swallowed + @swallows.size
@@ -65,8 +74,10 @@ fn Plankton.reel_in(edit self, edit colony: Colony, seconds: F32) {
   @swallows.clear()
   var queued = List.filled(colony.tentacles.size, 0)
   var uneaten = @prey.filter(prey => prey.hook is none)
-  for prey in @prey.sorted_by(prey => prey.hook?.along else 0) {
-    was = prey.hook else continue
+  var hooked = @prey.filter(prey => prey.hook is not none)
+  hooked.sort_by(prey => prey.hook?.along else 0)
+  for prey in hooked {
+    was = prey.hook else panic("it has stuck")
     hook = was.reeled_in(queued[was.tentacle], seconds)
     queued[hook.tentacle] += 1
 

@@ -1,6 +1,8 @@
+import ./handful { touch_at }
+
 test "food from the far corner finds a tentacle, is swallowed once, and colors a body" {
   var colony = Colony(Sea(160, 100, 0.0)), plankton = Plankton()
-  plankton.release(vec2(-70, 44), :firefly, :touch(0))
+  plankton.release(vec2(-70, 44), :firefly, touch_at(0))
   var ids = Set<Size>(), was_digested = false
   for tick in 0..50 * 60 {
     sea = Sea(160, 100, F64(tick) / 60.0)
@@ -20,8 +22,8 @@ test "each step tells which prey were swallowed in it, and the morsels that they
   sea = Sea(160, 100, 0.0)
   var colony = Colony(sea), plankton = Plankton(), swallows = List<Swallow>()
   (near, far) = (copy colony.tentacles[1], copy colony.tentacles[4])
-  plankton.release(far.point_at(20), :krill, :touch(0))
-  plankton.release(near.point_at(0), :firefly, :touch(1))
+  plankton.release(far.point_at(20), :krill, touch_at(0))
+  plankton.release(near.point_at(0), :firefly, touch_at(1))
   for _ in 0..20 * 60 {
     plankton.step(edit colony, sea, 1.0 / 60.0)
     colony.step([], sea, 1.0 / 60.0)

@@ -4,6 +4,7 @@ import math { tau }
 import random { Rng }
 import shading { Vec2, direction, sin, smoothstep }
 import ./gut { Flavor }
+import ./handful { Source }
 import ./look { color_of }
 import ./marks { Marks }
 import ./sea { Sea }
@@ -12,9 +13,6 @@ import ./tentacle { Tentacle }
 const life_seconds = 40
 const sticking_distance = 2
 const links_reeled_per_second = 8
-
-// A touch goes by the id of its first prey, since a browser gives a finger's id to later touches.
-pub type Source = wild | touch(first_prey: Size)
 
 // `along` counts a tentacle's links from the lips.
 pub data Hook { tentacle: Size, along: F32 }
@@ -39,13 +37,11 @@ pub fn Prey.new(id: Size, at: Vec2, flavor: Flavor, source: Source, edit rng: Rn
 
 pub fn Prey.is_gone(self) -> Bool { @age >= life_seconds }
 
-// Wild prey shun the tentacles whose numbers are in `cut_off`.
+// It ages, and swims until it sticks. Wild prey shun the tentacles whose numbers are in `cut_off`.
 pub fn Prey.step(edit self, tentacles: [Tentacle], cut_off: [Int], sea: Sea, seconds: F32) {
   @age += seconds
-  if @hook is none { @swim(tentacles, cut_off, sea, seconds) }
-}
+  if @hook is not none { return }
 
-fn Prey.swim(edit self, tentacles: [Tentacle], cut_off: [Int], sea: Sea, seconds: F32) {
   nearest = @nearest_hook(tentacles, cut_off)
   toward = tentacles[nearest.tentacle].point_at(nearest.along) - @at
   dart = 4 + smoothstep(0.3, 1, sin(@age * 5 + @phase)) * 9

@@ -1,15 +1,11 @@
 // One visitor's morsel, from the touch that drops it to the body that eats it. A trip only reads
 // the plankton and the gut, and they know nothing of it.
 import ./gut { Flavor, Gut, Morsel }
+import ./handful { Handful }
 import ./plankton { Plankton }
 
 // A morsel that's been eaten keeps the chamber of the body that digested it.
 pub type Stage = swimming | in_gut(Morsel) | eaten(Morsel) | got_away
-
-// The prey that one touch drops at once. Their ids go from `first` up to, but not including, `end`.
-pub data Handful { flavor: Flavor, first: Size, end: Size }
-
-pub fn Handful.has(self, prey: Size) -> Bool { @first <= prey < @end }
 
 // `trail` has each chamber that the morsel has been in, once.
 pub type Trip {

@@ -1,8 +1,9 @@
 // The trips that are on the screen, and the numbers that they go by.
 import ./gut { Gut }
+import ./handful { Handful }
 import ./pace { steps_per_second }
 import ./plankton { Plankton }
-import ./trip { Handful, Trip }
+import ./trip { Trip }
 
 const most_trips = 3
 

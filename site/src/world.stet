@@ -5,11 +5,11 @@ import ./card { Card }
 import ./colony { Colony }
 import ./fingers { Fingers }
 import ./gut { Flavor }
+import ./handful { Handful }
 import ./pace { step_seconds, steps_per_second }
 import ./plankton { Plankton }
 import ./sea { Sea }
 import ./tour { Label }
-import ./trip { Handful }
 import ./trips { Trips }
 import ./waves { has_lost_nothing, has_moved_fairly }
 
@@ -162,10 +162,14 @@ pub fn World.press(edit self, finger: Int, uv: Vec2, flavor: Flavor) {
   }
 }
 
+// The first food falls at once, since a quick tap may be over before the next step.
 fn World.sprinkle(edit self, finger: Int, at: Vec2, flavor: Flavor) {
-  first = @plankton.released
-  @fingers.sprinkle(finger, at, flavor, edit @plankton)
-  @trips.start(Handful { flavor, first, end: @plankton.released })
+  claim @fingers.gesture_of(finger)
+    == :sprinkle(Handful { flavor, first: old @plankton.released, end: @plankton.released })
+
+  food = @plankton.drop_handful(at, flavor)
+  @fingers.sprinkle(finger, at, food)
+  @trips.start(food)
 }
 
 // A mouse can be dragged out of the window, but it can't take the colony with it.
