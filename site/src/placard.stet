@@ -26,7 +26,7 @@ pub view Placard(report: Report, cards: [Card], edit food: Flavor) {
     <Legend/>
   </header>
   <footer>
-    <div>
+    <div class="advice">
       <p role="status">{report.advice.words}</p>
       <p class="keys"><KeyCaps keys="f"/>" feeds, and "<KeyCaps keys="p"/>" pinches or lets go."</p>
     </div>
