@@ -6,7 +6,7 @@ import ./prey { Prey }
 pub const most_prey = 200
 const patch_width = 12
 
-// It's just what a tap drops, so that a crowd's held fingers can't push out any of one.
+// This is just what a tap drops, so that held fingers never push out any of a tap's food.
 const small_share = handful_size
 
 spec fn share_of(water: [Prey], source: Source) -> Int {
@@ -59,6 +59,7 @@ fn spared_touches(water: [Prey]) -> List<Source> {
       (shares.get(source) else 0) == water[..at].count(done => done.source == source)
     }
 
+    // So a large share belongs to some prey that's in the water.
     invariant every source, _ in shares { water.any(other => other.source == source) }
 
     shares.get_or_insert(prey.source, 0) += 1

@@ -110,6 +110,7 @@ test "a pinched float doesn't draw the food away from the bells behind it" {
 }
 
 // At 20 s, one visitor pinches between two mouths, and others then hold the water at these places.
+// Returns the brightness of the bells on each side of the pinch.
 fn after_a_minute_of_feeding(places: [Vec2]) -> (List<F32>, List<F32>) {
   var world = tank_at(20.0)
   held = chamber_under(world, pixel(1185, 208)) else panic("that's water")
