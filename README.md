@@ -10,7 +10,7 @@ drop food, and watch waves of squeezes pass it from chamber to chamber, toward w
     stet prove   # proves the claims
     stet test    # runs the tests, some of them in Chromium
 
-The tests take about twenty minutes, so name a file as you work, as in
+The tests take about a quarter of an hour, so name a file as you work, as in
 `stet test site/src/pokes.tests`.
 
 ## A first visit
